@@ -1,0 +1,127 @@
+// The people on a chart, their births and adoptions, and which of those tie a child to a parent.
+import idmap { Id, IdMap, ManyToMany }
+import unicode
+
+pub type Name = Text where not unicode.trim(it).is_empty(), "can't be blank"
+pub data Person { name: Name, is_living: Bool = true }
+pub type PersonId = Id<Person>
+pub type Adoption = simple | full
+pub data Birth {}
+
+pub table Refusal  | message: Str {
+  own_ancestor     | "nobody can be their own ancestor"
+  third_parent     | "a child has at most two birth parents"
+  already_recorded | "that's already on the chart"
+}
+
+// Each link has the child on its left and the parent on its right. One pair can have both a birth
+// and an adoption, as when a mother and a stepfather adopt her child together.
+pub type Chart {
+  pub readonly people: IdMap<Person> = IdMap.new(),
+  pub readonly births: ManyToMany<Person, Person, Birth> = ManyToMany.new(),
+  pub readonly adoptions: ManyToMany<Person, Person, Adoption> = ManyToMany.new(),
+}
+  // Every birth and adoption names two people who are on the chart.
+  claim @births.joins(@people, @people)
+  claim @adoptions.joins(@people, @people)
+
+pub fn Chart.new() -> Chart { Chart {} }
+
+pub fn Chart.name_of(self, person: PersonId) -> Str { @people.at(person).name }
+
+pub fn Chart.is_living(self, person: PersonId) -> Bool { @people.at(person).is_living }
+
+pub fn Chart.add(edit self, take person: Person) -> PersonId { @people.add(person) }
+
+pub fn Chart.rename(edit self, person: PersonId, take name: Name) { @people.at(person).name = name }
+
+pub fn Chart.set_living(edit self, person: PersonId, is_living: Bool) {
+  @people.at(person).is_living = is_living
+}
+
+// Removes a person, with their links to parents and to children.
+pub fn Chart.remove(edit self, person: PersonId) {
+  @births.remove_left(person)
+  @births.remove_right(person)
+  @adoptions.remove_left(person)
+  @adoptions.remove_right(person)
+  _ = @people.remove(person)
+}
+
+pub fn Chart.add_birth(edit self, child: PersonId, parent: PersonId) {
+  require @people.has(child) and @people.has(parent)
+  claim if succeeds { @births.has(child, parent) } else { identical(self, old self) }
+
+  if @births.has(child, parent) { fail Refusal.already_recorded }
+  if @births.rights_of(child).size >= 2 { fail Refusal.third_parent }
+  if @would_be_own_ancestor(child, parent) { fail Refusal.own_ancestor }
+  _ = @births.add(child, parent, Birth {})
+}
+
+// If this parent has already adopted the child in the other way, the adoption is converted.
+pub fn Chart.add_adoption(edit self, child: PersonId, parent: PersonId, kind: Adoption) {
+  require @people.has(child) and @people.has(parent)
+  claim if succeeds { @adoptions.get(child, parent) == kind } else { identical(self, old self) }
+
+  if @adoptions.get(child, parent) == kind { fail Refusal.already_recorded }
+  if @would_be_own_ancestor(child, parent) { fail Refusal.own_ancestor }
+  _ = @adoptions.remove(child, parent)
+  _ = @adoptions.add(child, parent, kind)
+}
+
+pub fn Chart.remove_birth(edit self, child: PersonId, parent: PersonId) {
+  _ = @births.remove(child, parent)
+}
+
+pub fn Chart.remove_adoption(edit self, child: PersonId, parent: PersonId) {
+  _ = @adoptions.remove(child, parent)
+}
+
+// Births that are cut count here, since removing the adoption would bring them back.
+fn Chart.would_be_own_ancestor(self, child: PersonId, parent: PersonId) -> Bool {
+  var seen = Set.of([child]), waiting: List<PersonId> = [child]
+  while waiting.pop() is some(person) {
+    if person == parent { return true }
+    for next in @births.lefts_of(person) + @adoptions.lefts_of(person) {
+      if seen.add(next) { waiting.push(next) }
+    }
+  }
+
+  false
+}
+
+// Whether a degree may be counted between this child and this parent. An adoption always ties them,
+// and a birth does unless someone has fully adopted the child.
+pub spec fn Chart.ties(self, child: PersonId, parent: PersonId) -> Bool {
+  @adoptions.has(child, parent) or (@births.has(child, parent) and not @is_cut_off(child))
+}
+
+pub spec fn Chart.is_cut_off(self, child: PersonId) -> Bool {
+  any adopter: PersonId { @adoptions.get(child, adopter) == :full }
+}
+
+pub fn Chart.is_fully_adopted(self, child: PersonId) -> Bool {
+  claim result == @is_cut_off(child)
+
+  @adoptions.rights_of(child).any(adopter => @adoptions.get(child, adopter) == :full)
+}
+
+// Returns the parents that a degree may be counted through.
+pub fn Chart.parents_of(self, child: PersonId) -> List<PersonId> {
+  claim every parent: PersonId { result.has(parent) == @ties(child, parent) }
+
+  adopters = @adoptions.rights_of(child)
+  if @is_fully_adopted(child) { return adopters }
+  @births.rights_of(child).filter(parent => not @adoptions.has(child, parent)) + adopters
+}
+
+// Returns the children that a degree may be counted through.
+pub fn Chart.children_of(self, parent: PersonId) -> List<PersonId> {
+  claim every child: PersonId { result.has(child) == @ties(child, parent) }
+
+  born = @births.lefts_of(parent).filter(child => {
+    not @adoptions.has(child, parent) and not @is_fully_adopted(child)
+  })
+
+  born + @adoptions.lefts_of(parent)
+}
