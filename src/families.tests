@@ -1,5 +1,5 @@
 // Charts for the other tests to use.
-import ./chart { Chart, Name, Person, PersonId }
+import ./chart { Adoption, Chart, Name, Person, PersonId }
 
 pub fn named(family: Chart, name: Str) -> PersonId {
   family.people.ids().first_where(id => family.name_of(id) == name) else panic("no {name}")
@@ -30,6 +30,32 @@ pub fn family_of(clauses: Str) -> Chart {
         "full" => family.add_adoption(child, parent, :full)
         else => panic("no such link: {words[1]}")
       }
+    }
+  }
+
+  family
+}
+
+// There are few people, so that generated links often meet.
+type Who = Int where 0 <= it < 7
+
+pub type Link = birth(Who, Who) | adoption(Who, Who, Adoption)
+
+// Builds a tangled chart from generated links, leaving out those that the chart refuses.
+pub fn tangle(links: [Link], living: [Bool; 7]) -> Chart {
+  var family = Chart.new(), ids = List<PersonId>()
+  for at, is_living in living {
+    ids.push(family.add(Person { name: Name("P{at}"), is_living }))
+  }
+
+  for link in links {
+    match link {
+      :birth(child, parent) => family.add_birth(ids[child], ids[parent]) catch _ {}
+      :adoption(child, parent, kind) => family.add_adoption(
+        ids[child],
+        ids[parent],
+        kind,
+      ) catch _ {}
     }
   }
 
