@@ -1,4 +1,6 @@
 // Degrees of kinship: the shortest path from one person to each relative, and its blood.
+part proofs/kinship
+
 import ./chart { Chart, PersonId }
 
 // A path is direct if one end descends from the other, and otherwise it's collateral, of whole or
@@ -48,42 +50,59 @@ pub fn Path.is_as_near_as(self, other: Path) -> Bool {
 // For each relative, the nearest path that has been found.
 pub type Paths = Map<PersonId, Path>
 
+// Whether the path to this person is at least as near as one of this degree and line.
+pub spec fn reaches(paths: Paths, person: PersonId, degree: Int, line: Line) -> Bool {
+  paths.get(person) is some(path)
+    and (path.degree() < degree or (path.degree() == degree and Int(path.line) <= Int(line)))
+}
+
+// Whether these are paths from this person to all of their relatives, and no path is nearer.
+pub spec fn are_nearest(family: Chart, from: PersonId, paths: Paths) -> Bool {
+  (every to, path in paths { connects(family, path, from, to) }) and every other: Path {
+    if connects(family, other, from, other.relative()) {
+      reaches(paths, other.relative(), other.degree(), other.line)
+    }
+  }
+}
+
 // Returns the nearest path from this person to each of their relatives, and to themselves.
 pub fn nearest_paths(family: Chart, from: PersonId) -> Paths {
-  // No path goes through a birth family that's cut, or has the wrong blood.
-  claim every to, path in result { connects(family, path, from, to) }
+  claim are_nearest(family, from, result)
 
   ancestors = spread(family, from, [], :up)
-  var nearest = spread(family, from, turns(family, from, ancestors), :down)
-  for _, path in ancestors {
-    invariant every to, known in nearest { connects(family, known, from, to) }
-
-    _ = offer(edit nearest, path)
+  others = spread(family, from, turns(family, from, ancestors), :down)
+  spec descents = others
+  nearest = merged(others, ancestors)
+  prove every other: Path {
+    if connects(family, other, from, other.relative()) {
+      reaches(nearest, other.relative(), other.degree(), other.line)
+    }
+  } by {
+    no_path_is_missed(family, from, ancestors, descents, other)
   }
 
   nearest
 }
 
+fn merged(take first: Paths, second: Paths) -> Paths {
+  proved require every to, path in second { path.relative() == to }
+  claim every to, path in result { (old first).get(to) == path or second.get(to) == path }
+  claim improves_on(result, old first) and improves_on(result, second)
+
+  for _, path in second {
+    invariant every to, known in first { (old first).get(to) == known or second.get(to) == known }
+    invariant improves_on(first, old first)
+    invariant every to, known in second {
+      _rest.has(to) or reaches(first, to, known.degree(), known.line)
+    }
+
+    _ = offer(edit first, path)
+  }
+
+  first
+}
+
 type Direction = up | down
-
-// Whether this is a path from `from` that can be continued in this direction.
-spec fn can_continue(family: Chart, from: PersonId, path: Path, direction: Direction) -> Bool {
-  connects(family, path, from, path.relative()) and match direction {
-    :up => path.top == path.degree()
-    :down => path.top == 0 or path.top < path.degree()
-  }
-}
-
-spec fn can_all_continue(
-  family: Chart,
-  from: PersonId,
-  paths: Paths,
-  direction: Direction,
-) -> Bool {
-  every to, path in paths {
-    path.relative() == to and can_continue(family, from, path, direction)
-  }
-}
 
 // Keeps the path if it's the nearest so far to its relative, and returns whether it was kept.
 fn offer(edit paths: Paths, path: Path) -> Bool {
@@ -98,32 +117,62 @@ fn offer(edit paths: Paths, path: Path) -> Bool {
 fn spread(family: Chart, from: PersonId, starts: [Path], direction: Direction) -> Paths {
   proved require every path in starts { can_continue(family, from, path, direction) }
   claim can_all_continue(family, from, result, direction)
+  claim reaches(result, from, 0, :direct) and covers(result, starts)
+  claim is_complete(family, result, direction)
 
   var paths = Paths(), waiting = Deque<PersonId>()
   paths[from] = Path { people: [from], top: 0, line: :direct }
   waiting.push_back(from)
-  for path in starts {
-    invariant can_all_continue(family, from, paths, direction)
-
-    if offer(edit paths, path) { waiting.push_back(path.relative()) }
-  }
-
+  offer_all(edit paths, edit waiting, starts)
   while waiting.pop_front() is some(person) {
     invariant can_all_continue(family, from, paths, direction)
+    invariant reaches(paths, from, 0, :direct) and covers(paths, starts)
+    invariant every to, path in paths {
+      waiting.items().has(to) or is_passed_on(family, paths, to, path, direction)
+    }
 
-    for path in longer_paths(family, from, paths[person], direction) {
-      invariant can_all_continue(family, from, paths, direction)
-
-      if offer(edit paths, path) { waiting.push_back(path.relative()) }
+    spec before = paths
+    longer = longer_paths(family, from, paths[person], direction)
+    offer_all(edit paths, edit waiting, longer)
+    prove is_passed_on(family, paths, person, before[person], direction)
+    prove every to, path in before {
+      if is_passed_on(family, before, to, path, direction) {
+        is_passed_on(family, paths, to, path, direction)
+      }
     }
   }
 
   paths
 }
 
+fn offer_all(edit paths: Paths, edit waiting: Deque<PersonId>, offers: [Path]) {
+  claim improves_on(paths, old paths) and covers(paths, offers)
+  claim every person in (old waiting).items() { waiting.items().has(person) }
+  claim every to, path in paths {
+    (old paths).get(to) == path
+      or (offers.has(path) and path.relative() == to and waiting.items().has(to))
+  }
+
+  for at, offered in offers {
+    invariant improves_on(paths, old paths) and covers(paths, offers[..at])
+    invariant every person in (old waiting).items() { waiting.items().has(person) }
+    invariant every to, path in paths {
+      (old paths).get(to) == path
+        or (offers.has(path) and path.relative() == to and waiting.items().has(to))
+    }
+
+    if offer(edit paths, offered) { waiting.push_back(offered.relative()) }
+  }
+}
+
 fn longer_paths(family: Chart, from: PersonId, path: Path, direction: Direction) -> List<Path> {
   proved require can_continue(family, from, path, direction)
   claim every longer in result { can_continue(family, from, longer, direction) }
+  claim every next: PersonId {
+    if is_step(family, path.relative(), next, direction) {
+      includes(result, next, path.degree() + 1, path.line)
+    }
+  }
 
   match direction {
     :up => family.parents_of(path.relative()).map(parent => {
@@ -139,21 +188,48 @@ fn longer_paths(family: Chart, from: PersonId, path: Path, direction: Direction)
 fn turns(family: Chart, from: PersonId, ancestors: Paths) -> List<Path> {
   proved require can_all_continue(family, from, ancestors, :up)
   claim every path in result { can_continue(family, from, path, :down) }
+  claim every _, path in ancestors { includes_turns(family, result, path) }
 
   var found = List<Path>()
-  for person, path in ancestors {
-    for parent in family.parents_of(person) {
-      for sibling in family.children_of(parent) {
-        found.push(Path {
-          people: path.people + [parent, sibling],
-          top: path.top + 1,
-          line: blood(family, person, sibling, parent),
-        })
-      }
+  for _, path in ancestors {
+    invariant every turn in found { can_continue(family, from, turn, :down) }
+    invariant every person, done in ancestors {
+      _rest.has(person) or includes_turns(family, found, done)
     }
+
+    found += turns_from(family, from, path)
   }
 
   found
+}
+
+fn turns_from(family: Chart, from: PersonId, path: Path) -> List<Path> {
+  proved require can_continue(family, from, path, :up)
+  claim every turn in result { can_continue(family, from, turn, :down) }
+  claim includes_turns(family, result, path)
+
+  var found = List<Path>()
+  parents = family.parents_of(path.relative())
+  for at, parent in parents {
+    invariant every turn in found { can_continue(family, from, turn, :down) }
+    invariant every done in parents[..at] { includes_turns_over(family, found, path, done) }
+
+    found += turns_over(family, from, path, parent)
+  }
+
+  found
+}
+
+fn turns_over(family: Chart, from: PersonId, path: Path, parent: PersonId) -> List<Path> {
+  proved require can_continue(family, from, path, :up) and family.ties(path.relative(), parent)
+  claim every turn in result { can_continue(family, from, turn, :down) }
+  claim includes_turns_over(family, result, path, parent)
+
+  family.children_of(parent).map(sibling => Path {
+    people: path.people + [parent, sibling],
+    top: path.top + 1,
+    line: blood(family, path.relative(), sibling, parent),
+  })
 }
 
 fn blood(family: Chart, a: PersonId, b: PersonId, parent: PersonId) -> Line {
