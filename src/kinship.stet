@@ -84,6 +84,54 @@ pub fn nearest_paths(family: Chart, from: PersonId) -> Paths {
   nearest
 }
 
+// Kinship is the same in both directions, in its degree and in its blood.
+pub proof fn is_mutual(family: Chart, a: PersonId, b: PersonId, from_a: Paths, from_b: Paths) {
+  require are_nearest(family, a, from_a) and are_nearest(family, b, from_b)
+  claim from_a.has(b) == from_b.has(a)
+  claim if from_a.get(b) is some(there) and from_b.get(a) is some(back) {
+    there.degree() == back.degree() and there.line == back.line
+  }
+
+  if from_a.get(b) is some(there) { reaches_back(family, there, a, b, from_b) }
+  if from_b.get(a) is some(back) { reaches_back(family, back, b, a, from_a) }
+}
+
+// Wherever a fully adopted child is on a path, the parent next to them is one who adopted them.
+pub proof fn never_crosses_a_cut(
+  family: Chart,
+  from: PersonId,
+  to: PersonId,
+  paths: Paths,
+  at: Size,
+  adopter: PersonId,
+) {
+  require are_nearest(family, from, paths)
+  claim if paths.get(to) is some(path)
+      and path.people.get(at) is some(child)
+      and family.adoptions.get(child, adopter) == :full {
+    (at >= path.top or family.adoptions.has(child, path.people[at + 1]))
+      and (at <= path.top or family.adoptions.has(child, path.people[at - 1]))
+  }
+}
+
+// A child whose adoptions are all simple loses no brother or sister, by birth or by adoption.
+pub proof fn keeps_both_families(
+  family: Chart,
+  child: PersonId,
+  parent: PersonId,
+  sibling: PersonId,
+  paths: Paths,
+) {
+  require are_nearest(family, child, paths)
+  require every adopter: PersonId { family.adoptions.get(child, adopter) != :full }
+  require family.births.has(child, parent) or family.adoptions.has(child, parent)
+  require family.ties(sibling, parent)
+  claim paths.get(sibling) is some(path) and path.degree() <= 2
+
+  line = blood_of(family, child, sibling, parent)
+  prove connects(family, Path { people: [child, parent, sibling], top: 1, line }, child, sibling)
+}
+
 fn merged(take first: Paths, second: Paths) -> Paths {
   proved require every to, path in second { path.relative() == to }
   claim every to, path in result { (old first).get(to) == path or second.get(to) == path }

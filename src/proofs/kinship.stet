@@ -139,3 +139,13 @@ proof fn no_path_is_missed(
     follows(family, others, :down, path.people, path.top + 1, path.degree(), path.line)
   }
 }
+
+// A path can be walked backward.
+proof fn reaches_back(family: Chart, path: Path, from: PersonId, to: PersonId, back: Paths) {
+  require connects(family, path, from, to) and are_nearest(family, to, back)
+  claim reaches(back, from, path.degree(), path.line)
+
+  reversed = Path { people: path.people.reversed(), top: path.degree() - path.top, line: path.line }
+  prove line_of(family, reversed) == line_of(family, path)
+  prove connects(family, reversed, to, from)
+}
