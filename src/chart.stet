@@ -1,5 +1,6 @@
 // The people on a chart, their births and adoptions, and which of those tie a child to a parent.
 import idmap { Id, IdMap, ManyToMany }
+import text_search
 import unicode
 
 pub type Name = Text where not unicode.trim(it).is_empty(), "can't be blank"
@@ -30,6 +31,15 @@ pub fn Chart.new() -> Chart { Chart {} }
 pub fn Chart.name_of(self, person: PersonId) -> Str { @people.at(person).name }
 
 pub fn Chart.is_living(self, person: PersonId) -> Bool { @people.at(person).is_living }
+
+// Puts people in alphabetical order, ignoring case and accents.
+pub fn Chart.by_name(self, people: [PersonId]) -> List<PersonId> {
+  claim every person: PersonId { result.has(person) == people.has(person) }
+
+  var keyed = people.map(person => (text_search.fold(@name_of(person)), person))
+  keyed.sort_by(entry => entry.0[..])
+  keyed.map(entry => entry.1)
+}
 
 pub fn Chart.add(edit self, take person: Person) -> PersonId { @people.add(person) }
 

@@ -96,6 +96,17 @@ pub proof fn is_mutual(family: Chart, a: PersonId, b: PersonId, from_a: Paths, f
   if from_b.get(a) is some(back) { reaches_back(family, back, b, a, from_a) }
 }
 
+// Every path names only people who are on the chart.
+pub proof fn stays_on_the_chart(family: Chart, path: Path, from: PersonId, to: PersonId) {
+  require family.people.has(from) and connects(family, path, from, to)
+  claim every i in 0..path.people.size { family.people.has(path.people[i]) }
+
+  prove every i in 1..path.people.size {
+    family.ties(path.people[i - 1], path.people[i])
+      or family.ties(path.people[i], path.people[i - 1])
+  }
+}
+
 // Wherever a fully adopted child is on a path, the parent next to them is one who adopted them.
 pub proof fn never_crosses_a_cut(
   family: Chart,

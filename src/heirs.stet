@@ -1,0 +1,70 @@
+// Who the nearest collateral heirs of a deceased person are.
+import ./chart { Chart, PersonId }
+import ./kinship { Paths }
+
+pub data Succession {
+  deceased: PersonId,
+  paths: Paths,
+  heirs: List<PersonId>,
+  // The living ancestors and descendants, nearest first. They aren't collateral, so they aren't
+  // heirs here, but a clerk has to know of them.
+  direct_line: List<PersonId>,
+}
+
+// Whether the paths are the nearest on this chart, and the heirs are exactly the living collateral
+// relatives than whom no other is nearer.
+pub spec fn Succession.is_right_for(self, family: Chart) -> Bool {
+  kinship.are_nearest(family, @deceased, @paths)
+    and every person: PersonId { @heirs.has(person) == is_heir(family, @paths, person) }
+}
+
+pub spec fn is_heir(family: Chart, paths: Paths, person: PersonId) -> Bool {
+  is_living_collateral(family, paths, person) and every other: PersonId {
+    if is_living_collateral(family, paths, other) {
+      paths[person].degree() <= paths[other].degree()
+    }
+  }
+}
+
+pub spec fn is_living_collateral(family: Chart, paths: Paths, person: PersonId) -> Bool {
+  family.people.get(person) is some(found)
+    and found.is_living
+    and paths.get(person) is some(path)
+    and path.line != :direct
+}
+
+pub fn succession(family: Chart, deceased: PersonId) -> Succession {
+  claim result.deceased == deceased and result.is_right_for(family)
+
+  paths = kinship.nearest_paths(family, deceased)
+  heirs = family.by_name(nearest_of(paths, living_collaterals(family, paths)))
+  direct_line =
+    paths.keys().filter(person => paths[person].line == :direct and family.is_living(person))
+
+  Succession {
+    deceased,
+    paths,
+    heirs,
+    direct_line: family.by_name(direct_line).sorted_by(person => paths[person].degree()),
+  }
+}
+
+fn living_collaterals(family: Chart, paths: Paths) -> List<PersonId> {
+  claim every person: PersonId {
+    result.has(person) == is_living_collateral(family, paths, person)
+  }
+
+  paths.keys().filter(person => paths[person].line != :direct and family.is_living(person))
+}
+
+fn nearest_of(paths: Paths, relatives: [PersonId]) -> List<PersonId> {
+  proved require every person in relatives { paths.has(person) }
+  claim every person: PersonId {
+    result.has(person)
+      == (relatives.has(person)
+        and every other in relatives { paths[person].degree() <= paths[other].degree() })
+  }
+
+  nearest = relatives.min_by(person => paths[person].degree()) else return []
+  relatives.filter(person => paths[person].degree() == paths[nearest].degree())
+}
