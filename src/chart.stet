@@ -87,6 +87,15 @@ pub fn Chart.remove_adoption(edit self, child: PersonId, parent: PersonId) {
   _ = @adoptions.remove(child, parent)
 }
 
+// Unlike `parents_of` and `children_of`, these count a birth that's cut.
+pub fn Chart.has_recorded_parents(self, child: PersonId) -> Bool {
+  not (@births.rights_of(child).is_empty() and @adoptions.rights_of(child).is_empty())
+}
+
+pub fn Chart.has_recorded_children(self, parent: PersonId) -> Bool {
+  not (@births.lefts_of(parent).is_empty() and @adoptions.lefts_of(parent).is_empty())
+}
+
 // Births that are cut count here, since removing the adoption would bring them back.
 fn Chart.would_be_own_ancestor(self, child: PersonId, parent: PersonId) -> Bool {
   var seen = Set.of([child]), waiting: List<PersonId> = [child]
