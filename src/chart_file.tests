@@ -1,0 +1,55 @@
+import ./families { Link, family_of, tangle }
+
+// Everything on a chart, by position, since ids may change.
+fn contents(family: Chart) -> (List<Person>, List<(Bool, Adoption?)>) {
+  ids = family.people.ids()
+  links = ids.flat_map(child => {
+    ids.map(parent => (family.births.has(child, parent), family.adoptions.get(child, parent)))
+  })
+
+  (family.people.values, links)
+}
+
+test "a chart reads back as it was" (
+  links: [Link; 12],
+  living: [Bool; 7],
+  name: Name,
+  removed: u8,
+) {
+  var family = tangle(links, living)
+  family.remove(family.people.id_at(removed % 7))
+  _ = family.add(Person { name })
+  expect contents(decode(encode(family))) == contents(family)
+}
+
+test "the format" {
+  saved = `
+    {"people":[
+    {"id":70,"name":"Ann","is_living":false,"born_to":[-2],"adoptions":[{"by":5,"kind":"full"}]},
+    {"id":-2,"name":"Mum","is_living":true},
+    {"id":5,"name":"Eve","is_living":true}]}
+    `
+  expect contents(decode(saved)) == contents(family_of("Ann† born Mum; Ann full Eve"))
+}
+
+// Four people, of whom the first has these fields too.
+fn four_people(fields: Str) -> Text {
+  others = [2, 3, 4].map(id => `{"name":"B","is_living":true,"id":` + "{id}}").join(",")
+  `{"people":[{"name":"A","is_living":true,` + "{fields}},{others}]}"
+}
+
+test "a file that breaks a rule is refused" {
+  expect decode(four_people(`"id":2`)) fails Damage.repeated_id(2)
+  expect decode(four_people(`"id":1,"born_to":[9]`)) fails Damage.unknown_id(9)
+  expect decode(four_people(`"id":1,"born_to":[1]`)) fails Damage.refused(1, :own_ancestor)
+  expect decode(four_people(`"id":1,"born_to":[2,3,4]`)) fails Damage.refused(1, :third_parent)
+
+  twice = `"id":1,"adoptions":[{"by":2,"kind":"full"},{"by":2,"kind":"simple"}]`
+  expect decode(four_people(twice)) fails Damage.refused(1, :already_recorded)
+}
+
+test "a misspelled field, a blank name and other JSON are refused" {
+  expect decode(four_people(`"id":1,"adoption":[]`)) fails json.Error { .. }
+  expect decode(four_people(`"id":1`).replace(`"A"`, `" "`)) fails json.Error { .. }
+  expect decode(each("", "\{}", "[]")) fails json.Error { .. }
+}
