@@ -1,0 +1,31 @@
+// Runs the editor with no terminal, for the other tests.
+import extra/term_ui as ui
+import extra/tui { Frame }
+import ./app { App }
+import ./chart { Chart }
+import ./view
+
+pub const up = "\x1b[A"
+pub const down = "\x1b[B"
+pub const end = "\x1b[F"
+pub const escape = "\x1b"
+
+pub data Screen { app: App, session: ui.Session }
+
+pub fn open(family: Chart, size: (Int, Int) = (80, 24)) -> Screen {
+  Screen { app: App.new(family), session: ui.Session.new(size) }
+}
+
+pub fn Screen.frame(edit self) -> Frame {
+  @session.render((edit provider) => with ui.View = edit provider { view.show(edit @app) })
+}
+
+// Types the keys, and returns the text on the screen.
+pub fn Screen.press(edit self, keys: Str) -> Text {
+  @session.send_keys(keys)
+  @frame().text()
+}
+
+pub fn Screen.selected_name(self) -> Str {
+  @app.sheet.family.name_of(@app.selected() else return "nobody")
+}
