@@ -1,5 +1,6 @@
 // People and their kinship, in words.
 import ./chart { Chart, PersonId }
+import ./kinship { Path }
 import ./outline
 
 pub fn full_name(family: Chart, person: PersonId) -> Text {
@@ -22,4 +23,102 @@ pub fn parentage(family: Chart, person: PersonId) -> List<Text> {
       :adoption(kind) => "Adopted by {names} ({kind.name})."
     }
   })
+}
+
+// Names the relative at the end of a path, as in "first cousin, half-blood".
+pub fn relation(path: Path) -> Text {
+  title = relation_title(path.top, path.degree() - path.top)
+  match path.line {
+    :direct => "{title}, direct line"
+    :whole_blood => "{title}, whole blood"
+    :half_blood => "{title}, half-blood"
+  }
+}
+
+fn relation_title(up: Int, down: Int) -> Text {
+  match (up, down) {
+    (0, 0) => "self"
+    (1, 0) => "parent"
+    (0, 1) => "child"
+    (1, 1) => "sibling"
+    (_, 0) => "{greats(up - 2)}grandparent"
+    (0, _) => "{greats(down - 2)}grandchild"
+    (_, 1) => "{greats(up - 2)}uncle/aunt"
+    (1, _) => "{greats(down - 2)}nephew/niece"
+    else => "{ordinal(min(up, down) - 1)} cousin{removal((up - down).abs())}"
+  }
+}
+
+fn greats(count: Int) -> Text {
+  if count <= 2 { "great-".repeat(count) } else { "{count}× great-" }
+}
+
+fn ordinal(n: Int) -> Text {
+  if 11 <= n % 100 <= 13 { return "{n}th" }
+  match n % 10 {
+    1 => "{n}st"
+    2 => "{n}nd"
+    3 => "{n}rd"
+    else => "{n}th"
+  }
+}
+
+fn removal(generations: Int) -> Text {
+  match generations {
+    0 => ""
+    1 => " once removed"
+    2 => " twice removed"
+    else => " {generations} times removed"
+  }
+}
+
+// Returns a line for each person on the path, with the count of generations so far.
+pub fn generations(family: Chart, path: Path) -> List<Text> {
+  people = path.people
+  width = "{path.degree()}".size
+  var lines: List<Text> = ["{" ".repeat(width)}   {full_name(family, people[0])}"]
+  for at in 1..people.size {
+    (arrow, child, parent) = if at <= path.top {
+      ("↑", people[at - 1], people[at])
+    } else {
+      ("↓", people[at], people[at - 1])
+    }
+
+    count = "{at}".pad_start(width)
+    lines.push("{count} {arrow} {full_name(family, people[at])}{tie_note(family, child, parent)}")
+  }
+
+  lines
+}
+
+fn tie_note(family: Chart, child: PersonId, parent: PersonId) -> Text {
+  if family.births.has(child, parent) and not family.is_fully_adopted(child) { return "" }
+  " ({family.adoptions.at(child, parent).name} adoption)"
+}
+
+// Returns sentences that say why the path has its degree and its blood.
+pub fn reasons(family: Chart, path: Path) -> List<Text> {
+  if path.line is :direct { return [] }
+  ancestor = family.name_of(path.common_ancestor())
+  siblings = [path.people[path.top - 1], path.people[path.top + 1]]
+  shared = kinship.shared_parents(family, siblings[0], siblings[1])
+  var sentences: List<Text> = [
+    "{path.top} up to the common ancestor, {ancestor}, and {path.degree() - path.top} down.",
+  ]
+
+  if path.line is :whole_blood {
+    sentences.push("{name_list(family, siblings)} share {name_list(family, shared)}.")
+    return sentences
+  }
+
+  sentences.push("{name_list(family, siblings)} share only {ancestor}.")
+
+  // The half blood may only be a gap in the records.
+  for sibling in siblings {
+    if family.parents_of(sibling).size == 1 {
+      sentences.push("{family.name_of(sibling)} has no second parent on the chart.")
+    }
+  }
+
+  sentences
 }
