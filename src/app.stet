@@ -2,21 +2,47 @@
 import ./chart { Chart, PersonId }
 import ./sheet { Sheet }
 
+// What the last action did, or why it was refused.
+pub type Notice = done(Text) | refused(Text)
+
 pub type App {
   // The state is copied for each key, and this keeps a large chart out of the copy.
   pub readonly sheet: Frozen<Sheet>,
   // The selected row of the outline.
   pub row: Size = 0,
+  pub notice: Notice? = none,
 }
 
-pub fn App.new(take family: Chart) -> App { App { sheet: Frozen.of(Sheet.new(family)) } }
+pub fn App.new(take family: Chart) -> App { App { sheet: Frozen.of(Sheet.new(family, none)) } }
 
 // Returns none only if the chart is empty.
 pub fn App.selected(self) -> PersonId? { @sheet.outline.rows.get(@row)?.person }
+
+pub fn App.select(edit self, person: PersonId) { @row = @sheet.outline.rows_of(person)[0] }
 
 // Goes to the next row that shows the selected person.
 pub fn App.select_other_place(edit self) {
   rows = @sheet.outline.rows_of(@selected() else return)
   at = rows.find(@row) else panic("the selected row is one of its person's")
   @row = rows[(at + 1) % rows.size]
+}
+
+// Shows the heirs of this person, and selects the first of them.
+pub fn App.pick(edit self, person: PersonId) {
+  if @sheet.family.is_living(person) {
+    @notice = :refused("{@sheet.family.name_of(person)} is living, and so has no heirs yet.")
+    return
+  }
+
+  @sheet = Frozen.of(Sheet.new(copy @sheet.family, person))
+  _ = @select_next_heir()
+}
+
+// Returns that heir's position in the list, or none if there are no heirs.
+pub fn App.select_next_heir(edit self) -> Size? {
+  heirs = (try @sheet.succession).heirs
+  if heirs.is_empty() { return none }
+  next = if heirs.find(try @selected()) is some(at) { (at + 1) % heirs.size } else { 0 }
+  @select(heirs[next])
+  next
 }

@@ -3,27 +3,49 @@ import extra/term_ui as ui
 import extra/tui { Run, Style }
 import ./app { App }
 import ./chart { PersonId }
+import ./heirs { Succession }
 import ./outline { Role, Row, columns_per_generation }
 import ./sheet { Sheet }
 import ./wording
 
 const muted = Style { dim: true }
+const heir_style = Style { color: :green, bold: true }
 
 // The chart scrolls sideways to leave this many columns for the selected person.
 const room_for_name = 32
 
-const key_hints: List<List<(Str, Str)>> = [[("o", "other place"), ("q", "quit")]]
+// A longer list of heirs scrolls.
+const max_heir_rows = 6
+
+const key_hints: List<List<(Str, Str)>> = [
+  [("Enter", "show heirs"), ("n", "next heir"), ("o", "other place"), ("q", "quit")],
+]
 
 // This runs again after every key, so the state only changes inside a handler.
 pub fn show(edit app: App) {
+  // A notice lasts until the next key, which is passed on.
+  ui.intercept_keys(_ => {
+    app.notice = none
+    false
+  })
+
   ui.row(height: :fill, () => {
     chart_panel(edit app)
     ui.column(width: :percent(44), () => {
+      heirs_panel(app.sheet, app.selected())
       if app.selected() is some(person) { person_panel(app.sheet, person) }
     })
   })
 
+  match app.notice {
+    some(:done(message)) => ui.text(message)
+    some(:refused(message)) => ui.text(message, style: Style { color: :red, bold: true })
+    none => ui.label("")
+  }
+
   for hints in key_hints { hint_line(hints) }
+  if app.selected() is some(person) and ui.is_pressed(:enter) { app.pick(person) }
+  if ui.is_pressed(:char('n')) and app.select_next_heir() is some(at) { ui.scroll_to("heirs", at) }
   if ui.is_pressed(:char('o')) { app.select_other_place() }
   if ui.is_pressed(:char('q')) { ui.quit() }
 }
@@ -49,7 +71,31 @@ fn chart_row(sheet: Sheet, row: Row, first_column: Size) {
     Run { text: if has_other_place { " ↔" } else { "" }, style: muted },
   ]
 
-  ui.styled_text(runs, wraps: false, width: :fill, first_column: first_column)
+  ui.row(gap: 1, () => {
+    ui.styled_text(runs, wraps: false, width: :fill, first_column: first_column)
+
+    // A degree beside a cut birth would seem to be counted through it.
+    if sheet.picked() is not none and not is_cut { degree_mark(sheet, row.person) }
+  })
+}
+
+fn degree_mark(sheet: Sheet, person: PersonId) {
+  path = sheet.path_to(person) else return
+  if person == sheet.picked() {
+    return ui.label("◆ deceased", style: Style { color: :magenta, bold: true })
+  }
+
+  (star, style) = if sheet.is_heir(person) { ("★", heir_style) } else { (" ", Style {}) }
+  ui.styled_text(
+    [
+      Run { text: "{star} {path.degree()}° ", style },
+      Run {
+        text: if path.line is :half_blood { "half " } else { "     " },
+        style: Style { color: :yellow },
+      },
+    ],
+    wraps: false,
+  )
 }
 
 table role_note(role: Role) -> Str {
@@ -59,14 +105,78 @@ table role_note(role: Role) -> Str {
   else                       => ""
 }
 
+fn heirs_panel(sheet: Sheet, selected: PersonId?) {
+  found = sheet.succession else return ui.panel(
+    "Heirs",
+    () => ui.text("Select a deceased person (†), and press Enter.", style: muted),
+  )
+
+  ui.panel("Heirs of {sheet.family.name_of(found.deceased)}", () => {
+    if found.heirs.first() is some(heir) {
+      ui.label(
+        "{found.heirs.size.with_noun("heir", "heirs")} at degree {found.paths[heir].degree()}"
+      )
+    } else {
+      ui.text("No living collateral relative.")
+    }
+
+    count = found.heirs.size
+      + if found.direct_line.is_empty() { 0 } else { 1 + found.direct_line.size }
+    if count > 0 {
+      ui.scroll_list("heirs", count, height: :fixed(min(count, max_heir_rows)), at => {
+        heirs_row(sheet, found, at, selected)
+      })
+    }
+  })
+}
+
+// The heirs come first, then a heading, and then the direct line.
+fn heirs_row(sheet: Sheet, found: Succession, at: Size, selected: PersonId?) {
+  if at == found.heirs.size { return ui.label("Living in the direct line:", style: muted) }
+  is_heir = at < found.heirs.size
+  person = if is_heir { found.heirs[at] } else { found.direct_line[at - found.heirs.size - 1] }
+  path = found.paths[person]
+  name = sheet.family.name_of(person)
+  ui.row(gap: 1, () => {
+    if is_heir {
+      ui.label(
+        "★ {name}",
+        style: Style { ..heir_style, underline: person == selected },
+        width: :fill,
+      )
+      if path.line is :half_blood { ui.label("half-blood", style: Style { color: :yellow }) }
+    } else {
+      ui.label("  {name}", width: :fill)
+      ui.label("{path.degree()}°")
+    }
+  })
+}
+
 fn person_panel(sheet: Sheet, person: PersonId) {
   ui.panel(wording.full_name(sheet.family, person), height: :fill, () => {
     // Each person starts scrolled to the top.
     ui.component("{person}", () => ui.scroll("person", () => {
+      if sheet.picked() is some(deceased) and person != deceased {
+        explanation(sheet, deceased, person)
+        ui.label("")
+      }
+
       ui.text(if sheet.family.is_living(person) { "Living." } else { "Deceased." })
       for sentence in wording.parentage(sheet.family, person) { ui.text(sentence) }
     }))
   })
+}
+
+fn explanation(sheet: Sheet, deceased: PersonId, person: PersonId) {
+  path =
+    sheet.path_to(person) else return ui.text("Not related to {sheet.family.name_of(deceased)}.")
+
+  ui.text("Degree {path.degree()}: {wording.relation(path)}", style: Style { bold: true })
+  for at, line in wording.generations(sheet.family, path) {
+    ui.text(line, style: Style { color: if at == path.top { :cyan } else { :usual } })
+  }
+
+  for sentence in wording.reasons(sheet.family, path) { ui.text(sentence) }
 }
 
 fn hint_line(hints: [(Str, Str)]) {
