@@ -5,12 +5,22 @@ import ./sheet { Sheet }
 // What the last action did, or why it was refused.
 pub type Notice = done(Text) | refused(Text)
 
+// Why the user is asked to choose a person.
+pub type Purpose = jump
+
+pub type Dialog = choose(Purpose)
+
 pub type App {
   // The state is copied for each key, and this keeps a large chart out of the copy.
   pub readonly sheet: Frozen<Sheet>,
   // The selected row of the outline.
   pub row: Size = 0,
   pub notice: Notice? = none,
+  pub readonly dialog: Dialog? = none,
+  // The dialog's text, the people that it matches, and the highlighted row of the dialog's list.
+  pub typed: Text = "",
+  pub readonly choices: List<PersonId> = [],
+  pub highlighted: Size = 0,
 }
 
 pub fn App.new(take family: Chart) -> App { App { sheet: Frozen.of(Sheet.new(family, none)) } }
@@ -45,4 +55,31 @@ pub fn App.select_next_heir(edit self) -> Size? {
   next = if heirs.find(try @selected()) is some(at) { (at + 1) % heirs.size } else { 0 }
   @select(heirs[next])
   next
+}
+
+pub fn App.open(edit self, dialog: Dialog) {
+  @dialog = dialog
+  @typed = ""
+  @highlighted = 0
+  @search()
+}
+
+pub fn App.close(edit self) {
+  @dialog = none
+  @choices = []
+}
+
+// Lists the choices for the text that has been typed.
+pub fn App.search(edit self) {
+  @choices = @sheet.directory.matches(@typed)
+  @highlighted = 0
+}
+
+// Acts on the highlighted choice, if there is one.
+pub fn App.choose(edit self, purpose: Purpose) {
+  person = @choices.get(@highlighted) else return
+  @close()
+  match purpose {
+    :jump => @select(person)
+  }
 }

@@ -1,6 +1,7 @@
 // A chart, together with all that the screen shows of it and that's too slow to work out for each
 // key. A Sheet never changes, so an edit makes a new one.
 import ./chart { Chart, PersonId }
+import ./directory { Directory }
 import ./heirs { Succession }
 import ./kinship { Path }
 import ./outline { Outline }
@@ -8,6 +9,7 @@ import ./outline { Outline }
 pub type Sheet {
   pub readonly family: Chart,
   pub readonly outline: Outline,
+  pub readonly directory: Directory,
   pub readonly succession: Succession?,
 }
   // The degrees and heirs are never left over from an earlier chart, or from a living person.
@@ -27,7 +29,7 @@ pub fn Sheet.new(take family: Chart, picked: PersonId?) -> Sheet {
     none
   }
 
-  Sheet { outline: Outline.new(family), succession, family }
+  Sheet { outline: Outline.new(family), directory: Directory.new(family), succession, family }
 }
 
 fn is_deceased(family: Chart, person: PersonId) -> Bool {

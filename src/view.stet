@@ -3,12 +3,13 @@ import extra/term_ui as ui
 import extra/tui { Run, Style }
 import ./app { App }
 import ./chart { PersonId }
+import ./dialogs
 import ./heirs { Succession }
 import ./outline { Role, Row, columns_per_generation }
 import ./sheet { Sheet }
+import ./widgets { hint_line, muted }
 import ./wording
 
-const muted = Style { dim: true }
 const heir_style = Style { color: :green, bold: true }
 
 // The chart scrolls sideways to leave this many columns for the selected person.
@@ -18,7 +19,7 @@ const room_for_name = 32
 const max_heir_rows = 6
 
 const key_hints: List<List<(Str, Str)>> = [
-  [("Enter", "show heirs"), ("n", "next heir"), ("o", "other place"), ("q", "quit")],
+  [("/", "jump"), ("Enter", "show heirs"), ("n", "next heir"), ("o", "other place"), ("q", "quit")],
 ]
 
 // This runs again after every key, so the state only changes inside a handler.
@@ -47,7 +48,9 @@ pub fn show(edit app: App) {
   if app.selected() is some(person) and ui.is_pressed(:enter) { app.pick(person) }
   if ui.is_pressed(:char('n')) and app.select_next_heir() is some(at) { ui.scroll_to("heirs", at) }
   if ui.is_pressed(:char('o')) { app.select_other_place() }
+  if ui.is_pressed(:char('/')) { app.open(:choose(:jump)) }
   if ui.is_pressed(:char('q')) { ui.quit() }
+  dialogs.show(edit app)
 }
 
 fn chart_panel(edit app: App) {
@@ -177,14 +180,4 @@ fn explanation(sheet: Sheet, deceased: PersonId, person: PersonId) {
   }
 
   for sentence in wording.reasons(sheet.family, path) { ui.text(sentence) }
-}
-
-fn hint_line(hints: [(Str, Str)]) {
-  var runs = List<Run>()
-  for (key, action) in hints {
-    runs.push(Run { text: " {key} ", style: Style { bold: true } })
-    runs.push(Run { text: "{action} ", style: muted })
-  }
-
-  ui.styled_text(runs, wraps: false)
 }

@@ -13,6 +13,14 @@ pub fn name_list(family: Chart, people: [PersonId]) -> Text {
   "{names[..names.size - 1].join(", ")} and {names[names.size - 1]}"
 }
 
+// Returns a few words that tell this person from a namesake.
+pub fn identification(family: Chart, person: PersonId) -> Text {
+  parents = family.parents_of(person)
+  if not parents.is_empty() { return "child of {name_list(family, parents)}" }
+  children = family.children_of(person)
+  if children.is_empty() { "" } else { "parent of {name_list(family, children)}" }
+}
+
 // Returns a sentence for each way in which this person has parents.
 pub fn parentage(family: Chart, person: PersonId) -> List<Text> {
   outline.origins(family, person).map(((descent, parents)) => {
