@@ -1,5 +1,6 @@
 // The state of the editor, and what the user can do to it. It knows nothing about keys or files.
-import ./chart { Chart, PersonId }
+import unicode
+import ./chart { Chart, Name, Person, PersonId }
 import ./sheet { Sheet }
 
 // What the last action did, or why it was refused.
@@ -8,7 +9,7 @@ pub type Notice = done(Text) | refused(Text)
 // Why the user is asked to choose a person.
 pub type Purpose = jump
 
-pub type Dialog = choose(Purpose)
+pub type Dialog = choose(Purpose) | add | rename(PersonId) | delete(PersonId)
 
 pub type App {
   // The state is copied for each key, and this keeps a large chart out of the copy.
@@ -59,9 +60,9 @@ pub fn App.select_next_heir(edit self) -> Size? {
 
 pub fn App.open(edit self, dialog: Dialog) {
   @dialog = dialog
-  @typed = ""
+  @typed = if dialog is :rename(person) { @sheet.family.name_of(person) } else { "" }
   @highlighted = 0
-  @search()
+  if dialog is :choose(_) { @search() }
 }
 
 pub fn App.close(edit self) {
@@ -82,4 +83,44 @@ pub fn App.choose(edit self, purpose: Purpose) {
   match purpose {
     :jump => @select(person)
   }
+}
+
+// Returns none if nothing but spaces has been typed.
+pub fn App.typed_name(self) -> Name? { Name.of(unicode.trim(@typed)) }
+
+pub fn App.add_person(edit self) {
+  name = @typed_name() else return
+  var family = copy @sheet.family
+  person = family.add(Person { name })
+  @change_to(family, person, "Added {name}.")
+}
+
+pub fn App.rename(edit self, person: PersonId) {
+  name = @typed_name() else return
+  var family = copy @sheet.family
+  family.rename(person, name)
+  @change_to(family, person, "Renamed {@sheet.family.name_of(person)} to {name}.")
+}
+
+pub fn App.toggle_living(edit self, person: PersonId) {
+  var family = copy @sheet.family
+  is_living = not family.is_living(person)
+  family.set_living(person, is_living)
+  state = if is_living { "living" } else { "deceased" }
+  @change_to(family, person, "Marked {@sheet.family.name_of(person)} as {state}.")
+}
+
+pub fn App.delete(edit self, person: PersonId) {
+  var family = copy @sheet.family
+  family.remove(person)
+  @change_to(family, none, "Deleted {@sheet.family.name_of(person)}.")
+}
+
+// Every edit ends here. With nobody to select, the selection stays as near as it can.
+fn App.change_to(edit self, take family: Chart, selected: PersonId?, take message: Text) {
+  @sheet = Frozen.of(Sheet.new(family, @sheet.picked()))
+  @row = min(@row, max(@sheet.outline.rows.size - 1, 0))
+  if selected is some(person) and @selected() != person { @select(person) }
+  @notice = :done(message)
+  @close()
 }

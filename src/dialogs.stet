@@ -12,7 +12,31 @@ pub fn show(edit app: App) {
   dialog = app.dialog else return
   match dialog {
     :choose(purpose) => chooser(edit app, purpose)
+    :add => if name_dialog(edit app, "Add a person") { app.add_person() }
+    :rename(person) => if name_dialog(edit app, "Rename") { app.rename(person) }
+    :delete(person) => delete_dialog(edit app, person)
   }
+}
+
+// Returns true at Enter.
+fn name_dialog(edit app: App, title: Str) -> Bool {
+  var is_entered = false
+  ui.dialog("name", title, width: width, () => {
+    is_entered = ui.text_input("name", edit app.typed, placeholder: "Full name")
+    hint_line([("Enter", "done"), ("Esc", "cancel")])
+    if ui.is_pressed(:escape) { app.close() }
+  })
+
+  is_entered
+}
+
+fn delete_dialog(edit app: App, person: PersonId) {
+  ui.dialog("delete", "Delete {app.sheet.family.name_of(person)}?", width: width, () => {
+    ui.text("Their links to parents and to children go too. This can't be undone.")
+    hint_line([("y", "delete"), ("Esc", "keep")])
+    if ui.is_pressed(:char('y')) { app.delete(person) }
+    if ui.is_pressed(:escape) or ui.is_pressed(:char('n')) { app.close() }
+  })
 }
 
 fn chooser(edit app: App, purpose: Purpose) {

@@ -19,6 +19,7 @@ const room_for_name = 32
 const max_heir_rows = 6
 
 const key_hints: List<List<(Str, Str)>> = [
+  [("a", "add"), ("l", "living"), ("r", "rename"), ("d", "delete")],
   [("/", "jump"), ("Enter", "show heirs"), ("n", "next heir"), ("o", "other place"), ("q", "quit")],
 ]
 
@@ -45,12 +46,24 @@ pub fn show(edit app: App) {
   }
 
   for hints in key_hints { hint_line(hints) }
-  if app.selected() is some(person) and ui.is_pressed(:enter) { app.pick(person) }
+  chart_keys(edit app)
+  if app.selected() is some(person) { person_keys(edit app, person) }
+  dialogs.show(edit app)
+}
+
+fn chart_keys(edit app: App) {
+  if ui.is_pressed(:char('a')) { app.open(:add) }
+  if ui.is_pressed(:char('/')) { app.open(:choose(:jump)) }
   if ui.is_pressed(:char('n')) and app.select_next_heir() is some(at) { ui.scroll_to("heirs", at) }
   if ui.is_pressed(:char('o')) { app.select_other_place() }
-  if ui.is_pressed(:char('/')) { app.open(:choose(:jump)) }
   if ui.is_pressed(:char('q')) { ui.quit() }
-  dialogs.show(edit app)
+}
+
+fn person_keys(edit app: App, person: PersonId) {
+  if ui.is_pressed(:enter) { app.pick(person) }
+  if ui.is_pressed(:char('l')) { app.toggle_living(person) }
+  if ui.is_pressed(:char('r')) { app.open(:rename(person)) }
+  if ui.is_pressed(:char('d')) { app.open(:delete(person)) }
 }
 
 fn chart_panel(edit app: App) {
@@ -58,6 +71,10 @@ fn chart_panel(edit app: App) {
   rows = sheet.outline.rows
   title = "Family chart: {sheet.family.people.size().with_noun("person", "people")}"
   ui.panel(title, width: :fill, height: :fill, () => ui.with_size((columns, _) => {
+    if rows.is_empty() {
+      ui.text("The chart is empty. Press a to add someone.", style: muted)
+    }
+
     indent = (rows.get(app.row)?.depth else 0) * columns_per_generation
     first_column = max(indent - max(columns - room_for_name, 0), 0)
     app.row = ui.list("chart", rows.size, app.row, at => chart_row(sheet, rows[at], first_column))
