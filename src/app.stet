@@ -1,13 +1,22 @@
 // The state of the editor, and what the user can do to it. It knows nothing about keys or files.
 import unicode
-import ./chart { Chart, Name, Person, PersonId }
+import ./chart { Adoption, Chart, Name, Person, PersonId }
 import ./sheet { Sheet }
+import ./wording
 
 // What the last action did, or why it was refused.
 pub type Notice = done(Text) | refused(Text)
 
 // Why the user is asked to choose a person.
-pub type Purpose = jump
+pub type Purpose =
+  | jump
+  | birth_parent_of(PersonId)
+  | child_of(PersonId)
+  // This follows `child_of`, since children with one parent each would all be of half blood.
+  | second_parent(child: PersonId, first: PersonId)
+  | adopter_of(PersonId, Adoption)
+
+pub type Choice = existing(PersonId) | new_person(Name)
 
 pub type Dialog = choose(Purpose) | add | rename(PersonId) | delete(PersonId)
 
@@ -20,7 +29,7 @@ pub type App {
   pub readonly dialog: Dialog? = none,
   // The dialog's text, the people that it matches, and the highlighted row of the dialog's list.
   pub typed: Text = "",
-  pub readonly choices: List<PersonId> = [],
+  pub readonly choices: List<Choice> = [],
   pub highlighted: Size = 0,
 }
 
@@ -62,7 +71,7 @@ pub fn App.open(edit self, dialog: Dialog) {
   @dialog = dialog
   @typed = if dialog is :rename(person) { @sheet.family.name_of(person) } else { "" }
   @highlighted = 0
-  if dialog is :choose(_) { @search() }
+  if dialog is :choose(purpose) { @search(purpose) }
 }
 
 pub fn App.close(edit self) {
@@ -71,18 +80,73 @@ pub fn App.close(edit self) {
 }
 
 // Lists the choices for the text that has been typed.
-pub fn App.search(edit self) {
-  @choices = @sheet.directory.matches(@typed)
+pub fn App.search(edit self, purpose: Purpose) {
   @highlighted = 0
+  if purpose is :jump {
+    @choices = @sheet.directory.matches(@typed).map(person => Choice.existing(person))
+    return
+  }
+
+  // Until a name is typed, Enter mustn't link whoever happens to come first on the chart.
+  name = @typed_name() else {
+    likely = if purpose is :second_parent(_, first) { @sheet.family.partners_of(first) } else { [] }
+    @choices = likely.map(person => Choice.existing(person))
+    return
+  }
+
+  // A new "Jean" is part of the name "Jeanne", so only a whole name is taken to mean someone here.
+  matches = @sheet.directory.matches(name)
+  key = unicode.name_key(name)
+  if matches.find_where(person => unicode.name_key(@sheet.family.name_of(person)) == key)
+      is some(at) {
+    @highlighted = at + 1
+  }
+
+  @choices = [Choice.new_person(name)] + matches.map(person => Choice.existing(person))
 }
 
-// Acts on the highlighted choice, if there is one.
+// Acts on the highlighted choice, if there is one. A refusal changes nothing on the chart.
 pub fn App.choose(edit self, purpose: Purpose) {
-  person = @choices.get(@highlighted) else return
+  choice = @choices.get(@highlighted) else return
   @close()
-  match purpose {
-    :jump => @select(person)
+  var family = copy @sheet.family
+  chosen = match choice {
+    :existing(person) => person
+    :new_person(name) => family.add(Person { name })
   }
+
+  match purpose {
+    :jump => @select(chosen)
+    :birth_parent_of(child) | :second_parent(child, _) => @record_birth(family, child, chosen)
+    :adopter_of(child, kind) => @record_adoption(family, child, chosen, kind)
+    :child_of(parent) => {
+      @record_birth(family, chosen, parent)
+      if @sheet.family.births.rights_of(chosen) == [parent] {
+        @open(:choose(:second_parent(chosen, parent)))
+      }
+    }
+  } catch refusal {
+    @notice = :refused("Not recorded: {refusal.message}.")
+  }
+}
+
+fn App.record_birth(edit self, take family: Chart, child: PersonId, parent: PersonId) {
+  family.add_birth(child, parent)
+  message = "{family.name_of(child)}: {wording.parentage(family, child)[0]}"
+  @change_to(family, @selected(), message)
+}
+
+fn App.record_adoption(
+  edit self,
+  take family: Chart,
+  child: PersonId,
+  parent: PersonId,
+  kind: Adoption,
+) {
+  family.add_adoption(child, parent, kind)
+  effect = if family.is_fully_adopted(child) { "cut by a full adoption" } else { "kept" }
+  message = "{family.name_of(parent)} adopts {family.name_of(child)}. Birth ties are {effect}."
+  @change_to(family, child, message)
 }
 
 // Returns none if nothing but spaces has been typed.

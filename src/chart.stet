@@ -87,6 +87,12 @@ pub fn Chart.remove_adoption(edit self, child: PersonId, parent: PersonId) {
   _ = @adoptions.remove(child, parent)
 }
 
+// Returns everyone who has had a child with this person, in alphabetical order.
+pub fn Chart.partners_of(self, person: PersonId) -> List<PersonId> {
+  parents = @births.lefts_of(person).flat_map(child => @births.rights_of(child))
+  @by_name(Set.of(parents).keys().filter(parent => parent != person))
+}
+
 // Unlike `parents_of` and `children_of`, these count a birth that's cut.
 pub fn Chart.has_recorded_parents(self, child: PersonId) -> Bool {
   not (@births.rights_of(child).is_empty() and @adoptions.rights_of(child).is_empty())

@@ -1,8 +1,8 @@
 // The dialogs, and their keys.
 import extra/term_ui as ui
-import extra/tui { Run }
+import extra/tui { Run, Style }
 import ./app { App, Purpose }
-import ./chart { Chart, PersonId }
+import ./chart { Adoption, Chart, PersonId }
 import ./widgets { hint_line, muted }
 import ./wording
 
@@ -41,9 +41,13 @@ fn delete_dialog(edit app: App, person: PersonId) {
 
 fn chooser(edit app: App, purpose: Purpose) {
   sheet = app.sheet
-  ui.dialog("choose", "Jump to", width: width, () => {
+  title = question(sheet.family, purpose)
+
+  // One question can follow another, and each starts from scratch.
+  ui.dialog(title, title, width: width, () => {
+    if purpose is :adopter_of(_, kind) { ui.text(adoption_effect(kind)) }
     is_entered = ui.text_input("name", edit app.typed, placeholder: "Type part of a name")
-    if ui.has_changed("typed", app.typed) { app.search() }
+    if ui.has_changed("typed", app.typed) { app.search(purpose) }
     ui.separator()
     choices = app.choices
     app.highlighted = ui.list(
@@ -52,13 +56,34 @@ fn chooser(edit app: App, purpose: Purpose) {
       app.highlighted,
       takes_focus: false,
       height: :fixed(8),
-      at => { person_line(sheet.family, choices[at]) },
+      at => {
+        match choices[at] {
+          :existing(person) => person_line(sheet.family, person)
+          :new_person(name) => ui.label("+ New person: {name}", style: Style { color: :green })
+        }
+      },
     )
 
-    hint_line([("↑↓", "move"), ("Enter", "choose"), ("Esc", "cancel")])
+    leaving = if purpose is :second_parent(_, _) { "leave unknown" } else { "cancel" }
+    hint_line([("↑↓", "move"), ("Enter", "choose"), ("Esc", leaving)])
     if is_entered { app.choose(purpose) }
     if ui.is_pressed(:escape) { app.close() }
   })
+}
+
+fn question(family: Chart, purpose: Purpose) -> Text {
+  match purpose {
+    :jump => "Jump to"
+    :birth_parent_of(child) => "Birth parent of {family.name_of(child)}"
+    :child_of(parent) => "Child born to {family.name_of(parent)}"
+    :second_parent(child, _) => "Other birth parent of {family.name_of(child)}"
+    :adopter_of(child, kind) => "Who adopts {family.name_of(child)}? ({kind.name} adoption)"
+  }
+}
+
+table adoption_effect(kind: Adoption) -> Str {
+  :simple => "A simple adoption keeps the birth family too."
+  :full   => "A full adoption cuts all ties to the birth family."
 }
 
 fn person_line(family: Chart, person: PersonId) {

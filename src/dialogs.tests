@@ -1,5 +1,5 @@
 import ./families { family_of }
-import ./screens { down, escape }
+import ./screens { down, escape, up }
 
 const martins = "Claire† born Paul Anne; Marc born Paul Anne; Marcel born Sophie"
 
@@ -51,4 +51,41 @@ test "the pick is dropped when that person is marked as living, or deleted" {
   var screen = screens.open(family_of(martins))
   text = screen.press("/claire\r\r/claire\r{each("l", "dy")}")
   expect screen.app.sheet.picked() is none and not text.contains("★")
+}
+
+test "a family is entered from nothing, and its heirs are named" {
+  var screen = screens.open(Chart.new())
+  expect screen.press("aPaul\rcClaire\r").contains("Other birth parent of Claire")
+  expect screen.press("Anne\r").contains("Claire: Born to Anne and Paul.")
+
+  // Anne is offered as the other parent, so Enter is enough.
+  expect screen.press("cMarc\r\r").contains("Marc: Born to Anne and Paul.")
+  _ = screen.press("cLuc\r{escape}")
+  expect screen.press("/claire\rl\r").contains("2 heirs at degree 2")
+  expect screen.press("").contains("Luc has no second parent")
+  expect screen.press("bSophie\r").contains("Luc: Born to Paul and Sophie.")
+  expect screen.press("sEve\r").contains("Eve adopts Luc. Birth ties are kept.")
+  expect screen.press("").contains("2 heirs at degree 2")
+  expect screen.press("feve\r").contains("Birth ties are cut by a full adoption.")
+  expect screen.press("").contains("1 heir at degree 2")
+}
+
+test "part of a name is a new person, unless a match is chosen" {
+  var screen = screens.open(family_of("Bo; Jeanne"))
+  expect screen.press("b\r").contains("Birth parent of Bo")
+  expect screen.press("Jean\r").contains("Bo: Born to Jean.")
+  expect screen.press("bnne{down}\r").contains("Bo: Born to Jean and Jeanne.")
+}
+
+test "a namesake can be added by choosing the new person" {
+  var screen = screens.open(family_of("Paul"))
+  expect screen.press("bPaul\r").contains("nobody can be their own ancestor")
+  expect screen.press("bPaul{up}\r").contains("2 people")
+}
+
+test "a refused link adds nobody, and asks nothing more" {
+  var screen = screens.open(family_of("Bo born Ann Cy; Di born Ann"))
+  text = screen.press("/bo\rbEve\r")
+  expect text.contains("at most two birth parents") and text.contains("4 people")
+  expect screen.press("/ann\rcDi\r").contains("already on the chart") and screen.app.dialog is none
 }

@@ -19,8 +19,22 @@ const room_for_name = 32
 const max_heir_rows = 6
 
 const key_hints: List<List<(Str, Str)>> = [
-  [("a", "add"), ("l", "living"), ("r", "rename"), ("d", "delete")],
-  [("/", "jump"), ("Enter", "show heirs"), ("n", "next heir"), ("o", "other place"), ("q", "quit")],
+  [
+    ("a", "add"),
+    ("c", "child"),
+    ("b", "birth parent"),
+    ("s", "simple adoption"),
+    ("f", "full adoption"),
+  ],
+  [
+    ("l", "living"),
+    ("r", "rename"),
+    ("d", "delete"),
+    ("/", "jump"),
+    ("Enter", "heirs"),
+    ("n", "next heir"),
+    ("q", "quit"),
+  ],
 ]
 
 // This runs again after every key, so the state only changes inside a handler.
@@ -61,6 +75,10 @@ fn chart_keys(edit app: App) {
 
 fn person_keys(edit app: App, person: PersonId) {
   if ui.is_pressed(:enter) { app.pick(person) }
+  if ui.is_pressed(:char('c')) { app.open(:choose(:child_of(person))) }
+  if ui.is_pressed(:char('b')) { app.open(:choose(:birth_parent_of(person))) }
+  if ui.is_pressed(:char('s')) { app.open(:choose(:adopter_of(person, :simple))) }
+  if ui.is_pressed(:char('f')) { app.open(:choose(:adopter_of(person, :full))) }
   if ui.is_pressed(:char('l')) { app.toggle_living(person) }
   if ui.is_pressed(:char('r')) { app.open(:rename(person)) }
   if ui.is_pressed(:char('d')) { app.open(:delete(person)) }
