@@ -1,6 +1,7 @@
 // The state of the editor, and what the user can do to it. It knows nothing about keys or files.
 import unicode
 import ./chart { Adoption, Chart, Name, Person, PersonId }
+import ./outline { Descent }
 import ./sheet { Sheet }
 import ./wording
 
@@ -18,7 +19,13 @@ pub type Purpose =
 
 pub type Choice = existing(PersonId) | new_person(Name)
 
-pub type Dialog = choose(Purpose) | add | rename(PersonId) | delete(PersonId)
+pub type Dialog =
+  | choose(Purpose)
+  | add
+  | rename(PersonId)
+  | delete(PersonId)
+  | unlink(PersonId)
+  | help
 
 pub type App {
   // The state is copied for each key, and this keeps a large chart out of the copy.
@@ -178,6 +185,26 @@ pub fn App.delete(edit self, person: PersonId) {
   var family = copy @sheet.family
   family.remove(person)
   @change_to(family, none, "Deleted {@sheet.family.name_of(person)}.")
+}
+
+// Returns each birth and adoption of this child, with its parent.
+pub fn App.links_of(self, child: PersonId) -> List<(Descent, PersonId)> {
+  outline.origins(@sheet.family, child).flat_map(((descent, parents)) => {
+    @sheet.family.by_name(parents).map(parent => (descent, parent))
+  })
+}
+
+// Removes the highlighted one of `links_of`, if there is one.
+pub fn App.unlink(edit self, child: PersonId) {
+  (descent, parent) = @links_of(child).get(@highlighted) else return
+  var family = copy @sheet.family
+  match descent {
+    :birth | :cut_birth => family.remove_birth(child, parent)
+    :adoption(_) => family.remove_adoption(child, parent)
+  }
+
+  message = "Unlinked {family.name_of(child)} from {family.name_of(parent)}."
+  @change_to(family, child, message)
 }
 
 // Every edit ends here. With nobody to select, the selection stays as near as it can.

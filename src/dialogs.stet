@@ -8,6 +8,24 @@ import ./wording
 
 const width: ui.Length = :fixed(72)
 
+const help = """
+  ↑ ↓    select a person        /    jump to a name
+  Enter  show their heirs       n    go to the next heir
+  Tab    scroll another panel   o    go to their other place (↔)
+  a      add a person           l    mark as living or deceased
+  c      record a child         b    record a birth parent
+  s      a simple adoption      f    a full adoption
+  r      rename                 u    unlink from a parent
+  d      delete                 q    quit
+
+  b, s and f give the selected person a parent.
+
+  †      deceased               +    the other parent of those below
+  ◆      the person picked      ★    an heir
+  3°     the degree             half half-blood
+  (cut)  a birth that a full adoption has cut
+  """
+
 pub fn show(edit app: App) {
   dialog = app.dialog else return
   match dialog {
@@ -15,6 +33,8 @@ pub fn show(edit app: App) {
     :add => if name_dialog(edit app, "Add a person") { app.add_person() }
     :rename(person) => if name_dialog(edit app, "Rename") { app.rename(person) }
     :delete(person) => delete_dialog(edit app, person)
+    :unlink(child) => unlink_dialog(edit app, child)
+    :help => help_dialog(edit app)
   }
 }
 
@@ -36,6 +56,37 @@ fn delete_dialog(edit app: App, person: PersonId) {
     hint_line([("y", "delete"), ("Esc", "keep")])
     if ui.is_pressed(:char('y')) { app.delete(person) }
     if ui.is_pressed(:escape) or ui.is_pressed(:char('n')) { app.close() }
+  })
+}
+
+fn unlink_dialog(edit app: App, child: PersonId) {
+  sheet = app.sheet
+  links = app.links_of(child)
+  ui.dialog("unlink", "Unlink {sheet.family.name_of(child)} from a parent", width: width, () => {
+    if links.is_empty() { ui.text("No birth or adoption is recorded.") }
+    app.highlighted = ui.list(
+      "links",
+      links.size,
+      app.highlighted,
+      height: :fixed(links.size),
+      at => {
+        (descent, parent) = links[at]
+        link = if descent is :adoption(kind) { "{kind.name} adoption by" } else { "birth to" }
+        ui.label("{link} {wording.full_name(sheet.family, parent)}")
+      },
+    )
+
+    hint_line([("↑↓", "move"), ("Enter", "remove"), ("Esc", "cancel")])
+    if ui.is_pressed(:enter) { app.unlink(child) }
+    if ui.is_pressed(:escape) { app.close() }
+  })
+}
+
+fn help_dialog(edit app: App) {
+  ui.dialog("help", "Help", width: width, () => {
+    ui.text(help)
+    hint_line([("Esc", "close")])
+    if ui.is_pressed(:escape) or ui.is_pressed(:char('?')) { app.close() }
   })
 }
 

@@ -89,3 +89,20 @@ test "a refused link adds nobody, and asks nothing more" {
   expect text.contains("at most two birth parents") and text.contains("4 people")
   expect screen.press("/ann\rcDi\r").contains("already on the chart") and screen.app.dialog is none
 }
+
+test "u removes one link, and a birth that was cut counts again" {
+  var screen = screens.open(family_of("{martins}; Marc full Eve"))
+  expect screen.press("/claire\r\r").contains("No living collateral relative.")
+  text = screen.press("/marc\ru")
+  expect text.contains("birth to Paul") and text.contains("full adoption by Eve")
+  expect screen.press("{down}{down}\r").contains("Degree 2: sibling, whole blood")
+  expect screen.press("u\r").contains("Degree 2: sibling, half-blood")
+  expect screen.press("/eve\ru\r").contains("No birth or adoption is recorded.")
+}
+
+test "? explains the marks, and the keys fit on the screen" {
+  var screen = screens.open(Chart.new())
+  expect screen.press("?").contains("a birth that a full adoption has cut")
+  text = screen.press(escape)
+  expect not text.contains("(cut)") and text.contains("u unlink") and text.contains("q quit")
+}

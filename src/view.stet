@@ -25,6 +25,7 @@ const key_hints: List<List<(Str, Str)>> = [
     ("b", "birth parent"),
     ("s", "simple adoption"),
     ("f", "full adoption"),
+    ("u", "unlink"),
   ],
   [
     ("l", "living"),
@@ -32,7 +33,8 @@ const key_hints: List<List<(Str, Str)>> = [
     ("d", "delete"),
     ("/", "jump"),
     ("Enter", "heirs"),
-    ("n", "next heir"),
+    ("n", "next"),
+    ("?", "help"),
     ("q", "quit"),
   ],
 ]
@@ -70,6 +72,7 @@ fn chart_keys(edit app: App) {
   if ui.is_pressed(:char('/')) { app.open(:choose(:jump)) }
   if ui.is_pressed(:char('n')) and app.select_next_heir() is some(at) { ui.scroll_to("heirs", at) }
   if ui.is_pressed(:char('o')) { app.select_other_place() }
+  if ui.is_pressed(:char('?')) { app.open(:help) }
   if ui.is_pressed(:char('q')) { ui.quit() }
 }
 
@@ -79,6 +82,7 @@ fn person_keys(edit app: App, person: PersonId) {
   if ui.is_pressed(:char('b')) { app.open(:choose(:birth_parent_of(person))) }
   if ui.is_pressed(:char('s')) { app.open(:choose(:adopter_of(person, :simple))) }
   if ui.is_pressed(:char('f')) { app.open(:choose(:adopter_of(person, :full))) }
+  if ui.is_pressed(:char('u')) { app.open(:unlink(person)) }
   if ui.is_pressed(:char('l')) { app.toggle_living(person) }
   if ui.is_pressed(:char('r')) { app.open(:rename(person)) }
   if ui.is_pressed(:char('d')) { app.open(:delete(person)) }

@@ -1,4 +1,5 @@
-import ./families { family_of, named }
+import ./chart_file
+import ./families { Link, family_of, named, tangle }
 import ./screens { down, end }
 
 test "the chart marks the deceased, adoptions and births that are cut" {
@@ -83,4 +84,23 @@ test "a living person can't be picked, and the notice lasts until the next key" 
   var screen = heirs_of_ann("Ann born Mum; Bo born Mum")
   expect screen.press("").contains("Ann is living") and screen.app.sheet.picked() is none
   expect not screen.press(down).contains("Ann is living")
+}
+
+test "any keys on any screen leave a chart that can be saved and read back" (
+  links: [Link; 6],
+  living: [Bool; 7],
+  choices: [u8; 30],
+  size: (u8, u8),
+) {
+  var screen = screens.open(tangle(links, living), (size.0 % 100, size.1 % 40))
+  _ = screen.frame()
+  for choice in choices {
+    events = screen.session.active_events().filter(event => event is not :key(:char('q'), _))
+    screen.session.send_event(events[choice % events.size])
+    _ = screen.frame()
+    expect (screen.app.selected() is none) == (screen.app.sheet.family.people.size() == 0)
+  }
+
+  saved = chart_file.encode(screen.app.sheet.family)
+  expect chart_file.encode(chart_file.decode(saved)) == saved
 }
