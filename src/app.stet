@@ -30,6 +30,8 @@ pub type Dialog =
 pub type App {
   // The state is copied for each key, and this keeps a large chart out of the copy.
   pub readonly sheet: Frozen<Sheet>,
+  // This counts the edits.
+  pub readonly revision: Int = 0,
   // The selected row of the outline.
   pub row: Size = 0,
   pub notice: Notice? = none,
@@ -210,6 +212,7 @@ pub fn App.unlink(edit self, child: PersonId) {
 // Every edit ends here. With nobody to select, the selection stays as near as it can.
 fn App.change_to(edit self, take family: Chart, selected: PersonId?, take message: Text) {
   @sheet = Frozen.of(Sheet.new(family, @sheet.picked()))
+  @revision += 1
   @row = min(@row, max(@sheet.outline.rows.size - 1, 0))
   if selected is some(person) and @selected() != person { @select(person) }
   @notice = :done(message)

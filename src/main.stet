@@ -6,9 +6,10 @@ import io
 import screen_io { ScreenIo }
 import terminal
 import extra/term_ui as ui
+import extra/tui { Style }
 import ./app { App }
-import ./chart { Chart }
 import ./chart_file
+import ./storage { Storage }
 import ./view
 
 // Edits the family chart in FILE, which is created if it's missing.
@@ -19,16 +20,27 @@ Options is cli.Cli { file as "FILE" }
 // How long the program has to finish after a signal such as SIGTERM.
 const time_to_stop = 5s
 
-fn load(path: Path) -> Chart {
-  bytes = io.read(path) catch io.Error { reason: :missing, .. } { return Chart.new() }
-  if bytes.is_empty() { Chart.new() } else { chart_file.decode(bytes) }
+const retry_interval = 2s
+
+type State { app: App, storage: Storage }
+
+fn State.save(edit self, path: Path) { @storage.save(path, @app.sheet.family, @app.revision) }
+
+// Saves each edit at once. If that fails, it says so and keeps trying.
+fn autosave(path: Path, edit state: State) {
+  if ui.has_changed("revision", "{state.app.revision}") { state.save(path) }
+  if state.storage.problem is some(problem) {
+    ui.text("Not saved: {problem}", style: Style { color: :white, background: :red, bold: true })
+    if ui.every("retry", retry_interval) { state.save(path) }
+  }
 }
 
 // Takes over the terminal, runs the view until it ends, and then puts the terminal back.
-fn run_on_screen(edit app: App) -> ui.Ending {
+fn run_on_screen(path: Path, edit state: State) -> ui.Ending {
   (ending, received) = terminal.full_screen(time_to_stop, screen => with ScreenIo = screen.io() {
-    ui.run(edit app, (edit draft, edit provider) => with ui.View = edit provider {
-      view.show(edit draft)
+    ui.run(edit state, (edit draft, edit provider) => with ui.View = edit provider {
+      view.show(edit draft.app)
+      autosave(path, edit draft)
     })
   })
 
@@ -37,17 +49,29 @@ fn run_on_screen(edit app: App) -> ui.Ending {
   ending
 }
 
+// The last chance for edits that aren't saved yet. Returns whether they reached the file.
+fn save_or_print(path: Path, edit state: State) -> Bool {
+  state.save(path)
+  problem = state.storage.problem else return true
+  Console.print(chart_file.encode(state.app.sheet.family))
+  Log.line("kinship: the chart isn't saved, so it's printed above: {problem}")
+  false
+}
+
 fn main() -> u8 {
   options = cli.read<Options>("kinship") catch e { return cli.report(e) }
-  family = load(options.file.path()) catch e {
+  path = options.file.path()
+  (opened, family) = storage.open(path) catch e {
     return io.report(1, "kinship: can't open the chart: {e}")
   }
 
-  var app = App.new(family)
-  ending = run_on_screen(edit app) catch e {
+  var state = State { app: App.new(family), storage: opened }
+  ending = run_on_screen(path, edit state) catch e {
+    _ = save_or_print(path, edit state)
     return io.report(1, "kinship: can't use the terminal: {e}")
   }
 
+  if not save_or_print(path, edit state) { return 1 }
   match ending {
     :quit => 0
     :interrupted => 130  // as a shell reports Ctrl-C

@@ -21,10 +21,38 @@ test "it shows the chart in the file, and q puts the terminal back" {
   expect Stdout.out.contains("Annabel")
 }
 
-test "Ctrl-C isn't a success" {
+fn saved_names() -> List<Text> {
+  chart_file.decode(Fs.files["family.json"]).people.values.map(person => Text(person.name))
+}
+
+test "a chart reopens as it was left" {
   run_as_written()
-  Stdin.after(1s, "\x03")
-  expect main() == 130
+  Stdin.after(1s, "aAnn\rbBo\rq")
+  expect main() == 0 and saved_names() == ["Ann", "Bo"]
+  Stdin.after(1s, "/ann\rfCy\rq")
+  expect main() == 0
+  expect Fs.files["family.json"] == chart_file.encode(family_of("Ann born Bo; Ann full Cy"))
+}
+
+test "only looking doesn't write the file" {
+  run_as_written()
+  Stdin.after(1s, "q")
+  expect main() == 0 and not Fs.files.has("family.json")
+}
+
+test "Ctrl-C isn't a success, but loses nothing" {
+  run_as_written()
+  Stdin.after(1s, "aAnn\r\x03")
+  expect main() == 130 and saved_names() == ["Ann"]
+}
+
+test "a chart that can't be saved is printed at the end" {
+  run_as_written()
+  Fs.free_bytes = 0
+  Stdin.after(1s, "aAnn\r")
+  Stdin.after(9s, "q")
+  expect main() == 1
+  expect Stdout.out.contains("Not saved") and Stdout.out.contains(`"name": "Ann"`)
 }
 
 test "the terminal is put back after SIGTERM" {

@@ -1,0 +1,50 @@
+// Keeps the file up to date with the chart, and never overwrites what this run hasn't seen.
+import file_changes { Snapshot }
+import ./chart { Chart }
+import ./chart_file
+
+pub type Storage {
+  // What the file held when it was last read or written.
+  known: Frozen<Snapshot>,
+  // A write can fail after it has replaced the file, and that isn't someone else's change.
+  attempted: Frozen<Snapshot>? = none,
+  saved_revision: Int = 0,
+  // Why the last save failed, if it did.
+  pub readonly problem: Text? = none,
+}
+
+// A file that's missing or empty is a new chart.
+pub fn open(path: Path) -> (Storage, Chart) {
+  known = file_changes.snapshot(path)
+  family = if known.bytes is some(bytes) and not bytes.is_empty() {
+    chart_file.decode(bytes)
+  } else {
+    Chart.new()
+  }
+
+  (Storage { known: Frozen.of(known) }, family)
+}
+
+// Does nothing if this revision is already saved. After a failure it can be called again.
+pub fn Storage.save(edit self, path: Path, family: Chart, revision: Int) {
+  if revision == @saved_revision { return }
+  @write(path, chart_file.encode(family)) catch e {
+    @problem = if e.reason is :changed { "another program has changed the file" } else { "{e}" }
+    return
+  }
+
+  @saved_revision = revision
+  @problem = none
+}
+
+fn Storage.write(edit self, path: Path, bytes: [u8]) {
+  if @attempted is some(attempt) and file_changes.snapshot(path).bytes == attempt.bytes {
+    @known = attempt
+  }
+
+  written = Frozen.of(Snapshot { bytes: copy bytes })
+  @attempted = written
+  @known.value.replace_if_unchanged(path, bytes)
+  @known = written
+  @attempted = none
+}
