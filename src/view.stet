@@ -11,12 +11,14 @@ import ./widgets { hint_line, muted }
 import ./wording
 
 const heir_style = Style { color: :green, bold: true }
+const half_blood_style = Style { color: :yellow }
 
 // The chart scrolls sideways to leave this many columns for the selected person.
 const room_for_name = 32
 
-// A longer list of heirs scrolls.
-const max_heir_rows = 6
+// Longer lists scroll.
+const max_heir_rows = 5
+const max_direct_rows = 2
 
 const key_hints: List<List<(Str, Str)>> = [
   [
@@ -77,7 +79,11 @@ fn chart_keys(edit app: App) {
 }
 
 fn person_keys(edit app: App, person: PersonId) {
-  if ui.is_pressed(:enter) { app.pick(person) }
+  if ui.is_pressed(:enter) {
+    app.pick(person)
+    ui.scroll_to("heirs", 0)
+  }
+
   if ui.is_pressed(:char('c')) { app.open(:choose(:child_of(person))) }
   if ui.is_pressed(:char('b')) { app.open(:choose(:birth_parent_of(person))) }
   if ui.is_pressed(:char('s')) { app.open(:choose(:adopter_of(person, :simple))) }
@@ -133,7 +139,7 @@ fn degree_mark(sheet: Sheet, person: PersonId) {
       Run { text: "{star} {path.degree()}° ", style },
       Run {
         text: if path.line is :half_blood { "half " } else { "     " },
-        style: Style { color: :yellow },
+        style: half_blood_style,
       },
     ],
     wraps: false,
@@ -148,49 +154,40 @@ table role_note(role: Role) -> Str {
 }
 
 fn heirs_panel(sheet: Sheet, selected: PersonId?) {
-  found = sheet.succession else return ui.panel(
-    "Heirs",
-    () => ui.text("Select a deceased person (†), and press Enter.", style: muted),
-  )
+  found = sheet.succession else {
+    hint = "Select a deceased person (†), and press Enter."
+    return ui.panel("Heirs", () => ui.text(hint, style: muted))
+  }
 
   ui.panel("Heirs of {sheet.family.name_of(found.deceased)}", () => {
-    if found.heirs.first() is some(heir) {
-      ui.label(
-        "{found.heirs.size.with_noun("heir", "heirs")} at degree {found.paths[heir].degree()}"
-      )
-    } else {
-      ui.text("No living collateral relative.")
-    }
-
-    count = found.heirs.size
-      + if found.direct_line.is_empty() { 0 } else { 1 + found.direct_line.size }
-    if count > 0 {
-      ui.scroll_list("heirs", count, height: :fixed(min(count, max_heir_rows)), at => {
-        heirs_row(sheet, found, at, selected)
-      })
-    }
+    heir_list(sheet, found, selected)
+    if not found.direct_line.is_empty() { direct_line_list(sheet, found) }
   })
 }
 
-// The heirs come first, then a heading, and then the direct line.
-fn heirs_row(sheet: Sheet, found: Succession, at: Size, selected: PersonId?) {
-  if at == found.heirs.size { return ui.label("Living in the direct line:", style: muted) }
-  is_heir = at < found.heirs.size
-  person = if is_heir { found.heirs[at] } else { found.direct_line[at - found.heirs.size - 1] }
-  path = found.paths[person]
-  name = sheet.family.name_of(person)
-  ui.row(gap: 1, () => {
-    if is_heir {
-      ui.label(
-        "★ {name}",
-        style: Style { ..heir_style, underline: person == selected },
-        width: :fill,
-      )
-      if path.line is :half_blood { ui.label("half-blood", style: Style { color: :yellow }) }
-    } else {
-      ui.label("  {name}", width: :fill)
-      ui.label("{path.degree()}°")
-    }
+fn heir_list(sheet: Sheet, found: Succession, selected: PersonId?) {
+  heirs = found.heirs
+  first = heirs.first() else return ui.text("No living collateral relative.")
+  ui.label("{heirs.size.with_noun("heir", "heirs")} at degree {found.paths[first].degree()}")
+  ui.scroll_list("heirs", heirs.size, height: :fixed(min(heirs.size, max_heir_rows)), at => {
+    heir = heirs[at]
+    style = Style { ..heir_style, underline: heir == selected }
+    ui.row(gap: 1, () => {
+      ui.label("★ {sheet.family.name_of(heir)}", style: style, width: :fill)
+      if found.paths[heir].line is :half_blood { ui.label("half-blood", style: half_blood_style) }
+    })
+  })
+}
+
+fn direct_line_list(sheet: Sheet, found: Succession) {
+  people = found.direct_line
+  ui.label("Living in the direct line: {people.size}", style: muted)
+  ui.scroll_list("direct", people.size, height: :fixed(min(people.size, max_direct_rows)), at => {
+    person = people[at]
+    ui.row(gap: 1, () => {
+      ui.label("  {sheet.family.name_of(person)}", width: :fill)
+      ui.label("{found.paths[person].degree()}°")
+    })
   })
 }
 

@@ -41,7 +41,7 @@ test "Enter shows the heirs, the degrees and the first heir's path" {
     │Dad †                             1°       ││2 heirs at degree 2              │
     │+ Mum                             1°       ││★ Bo                             │
     │├─ Ann †                        ◆ deceased ││★ Cy                  half-blood │
-    │├─ Bo                           ★ 2°       ││Living in the direct line:       │
+    │├─ Bo                           ★ 2°       ││Living in the direct line: 1     │
     │└─ Di (cut) ↔                              ││  Mum                         1° │
     │+ Eve                                      │╰─────────────────────────────────╯
     │└─ Cy                           ★ 2° half  │╭ Bo ─────────────────────────────╮
@@ -73,6 +73,13 @@ test "a long list of heirs scrolls to the selected one" {
   siblings = List.filled_by(20, n => "Sib{n.zero_pad(2)} born Dad")
   var screen = heirs_of_ann("Ann† born Dad†; {siblings.join(";")}")
   expect screen.press("n".repeat(19)).contains("★ Sib19")
+  expect screen.press("/ann\r\r").contains("★ Sib00")
+}
+
+test "a long list of heirs doesn't hide the direct line" {
+  siblings = List.filled_by(20, n => "Sib{n} born Dad")
+  var screen = heirs_of_ann("Ann† born Dad; {siblings.join(";")}")
+  expect screen.press("").contains("Living in the direct line: 1")
 }
 
 test "it says so if there are no heirs" {
