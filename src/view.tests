@@ -111,3 +111,12 @@ test "any keys on any screen leave a chart that can be saved and read back" (
   saved = chart_file.encode(screen.app.sheet.family)
   expect chart_file.encode(chart_file.decode(saved)) == saved
 }
+
+const example: [u8] = embed "../examples/martin.json"
+
+test "the example in README.md" {
+  var screen = screens.open(chart_file.decode(example))
+  text = screen.press("/cla\r\r")
+  expect text.contains("2 heirs at degree 3") and text.contains("★ Inès Garnier")
+  expect text.contains("★ Émile Martin        half-blood") and text.contains("Denis Faure (cut)")
+}

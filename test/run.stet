@@ -1,7 +1,6 @@
 // Types into the built program, PROGRAM, on a terminal of its own, and checks what it draws.
-//
-// Keep this to starting, a key or two and quitting. Test whole screens with a ui.Session.
 import exec
+import io
 import net
 import settings
 import tasks
@@ -10,12 +9,13 @@ import extra/tui
 // Plays the program's output on `screen`, which is a terminal emulator, until that shows `text`.
 fn wait_for(terminal: net.Conn, edit screen: tui.Pane, text: Str) {
   while not screen.frame(0).text().contains(text) {
-    output = tasks.limit_waits(10s, () => terminal.next()) catch _ { none }
+    output = tasks.limit_waits(30s, () => terminal.next()) catch _ { none }
     _ = screen.push(output else panic("it didn't show {text}, but {screen.frame(0).text()}"))
   }
 }
 
-fn main() {
+// Opens family.json, types each step's keys and waits for its text, and then quits.
+fn run_editor(steps: [(Str, Str)]) {
   program = settings.program("PROGRAM") else panic("PROGRAM isn't set")
   options = exec.Start {
     input: :terminal,
@@ -28,10 +28,43 @@ fn main() {
   :started(child) = exec.start("{program} family.json", options) else panic("it didn't start")
   terminal = Exec.stream(child, :input) else panic("it has no terminal")
   var screen = tui.Pane.new(80, 24, 0)
-  wait_for(terminal, edit screen, "0 people")
+  wait_for(terminal, edit screen, "Family chart")
+  for (keys, text) in steps {
+    terminal.add(keys.bytes)
+    wait_for(terminal, edit screen, text)
+  }
+
   terminal.add("q".bytes)
 
   // Read to the end, since it can't end while the terminal's buffer is full.
-  while tasks.limit_waits(10s, () => terminal.next()) is not none {}
+  while tasks.limit_waits(30s, () => terminal.next()) is not none {}
   if not exec.wait_for_end(child) is :exited(0) { panic("it didn't end cleanly") }
+}
+
+// 20,000 people in 50 generations, so intermarried that nearly all are related, and listed
+// youngest first. Each couple has two children, so P0 has one sibling, P1. An unoptimized build
+// checks all of idmap's slots at each add, so it would take a minute to load five times as many.
+fn village() -> Text {
+  (width, generations) = (400, 50)
+  people = List.filled_by(width * generations, id => {
+    older = (id / width + 1) * width
+    couple = id % width / 2
+    parents = if older == width * generations {
+      ""
+    } else {
+      "{older + couple}, {older + width / 2 + (couple * 37 + 11) % (width / 2)}"
+    }
+
+    "\{\"id\":{id},\"name\":\"P{id}\",\"is_living\":{0 < id < width},\"born_to\":[{parents}]}"
+  })
+
+  "\{\"people\":[{people.join(",")}]}"
+}
+
+fn main() {
+  run_editor([("aPaul\rcClaire\rAnne\rcLuc\rSophie\r/claire\rl", "Marked Claire as deceased.")])
+  run_editor([("/claire\r\r", "sibling, half-blood"), ("fEve\r", "No living collateral")])
+
+  io.save("family.json", village())
+  run_editor([("/p0\r\r", "1 heir at degree 2"), ("l", "at degree 4")])
 }
