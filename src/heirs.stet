@@ -12,7 +12,7 @@ pub data Succession {
 }
 
 // Whether the paths are the nearest on this chart, and the heirs are exactly the living collateral
-// relatives than whom no other is nearer.
+// relatives at the lowest degree.
 pub spec fn Succession.is_right_for(self, family: Chart) -> Bool {
   kinship.are_nearest(family, @deceased, @paths)
     and every person: PersonId { @heirs.has(person) == is_heir(family, @paths, person) }
@@ -47,6 +47,25 @@ pub fn succession(family: Chart, deceased: PersonId) -> Succession {
     heirs,
     direct_line: family.by_name(direct_line).sorted_by(person => paths[person].degree()),
   }
+}
+
+// A living brother or sister is never passed over, unless an adoption has also put them in the
+// direct line.
+pub proof fn siblings_inherit(
+  family: Chart,
+  found: Succession,
+  parent: PersonId,
+  sibling: PersonId,
+) {
+  require found.is_right_for(family)
+  require family.ties(found.deceased, parent) and family.ties(sibling, parent)
+  require family.people.get(sibling) is some(person) and person.is_living
+  claim found.heirs.has(sibling)
+    or (found.paths.get(sibling) is some(path) and path.line == :direct)
+
+  line = kinship.blood_of(family, found.deceased, sibling, parent)
+  over_parent = kinship.Path { people: [found.deceased, parent, sibling], top: 1, line }
+  prove kinship.connects(family, over_parent, found.deceased, sibling)
 }
 
 fn living_collaterals(family: Chart, paths: Paths) -> List<PersonId> {
