@@ -14,3 +14,15 @@
 4. The listed heirs are exactly the living collateral relatives at the lowest degree found.
 5. Every birth, adoption and path names people who are on the chart, and nobody is their own ancestor.
 6. My work is never lost silently: a chart reopens as I left it, and a file that's damaged, or that someone else has changed, is never overwritten.
+
+## Other rules
+- A degree only goes up and then down, so two people aren't related just by having a child together.
+- Half-blood relatives rank with whole-blood ones of the same degree. The mark doesn't change who is an heir.
+- Adoptive parents count toward whole blood, and birth parents who are cut off don't.
+- Someone who's both in the direct line and a collateral, as after an adoption by a grandparent, goes by their nearest path.
+- A child has at most two birth parents, and any number of adoptive ones. Recording the other kind of adoption by the same parent converts it.
+- A birth that's cut still counts when a link is refused for making someone their own ancestor.
+- New people are living. Names needn't be unique, and people are listed alphabetically.
+- When choosing a parent or a child, what's typed is a new person, unless it's someone's whole name or a match is chosen with the arrows.
+- The picked person is dropped if they're marked as living or deleted, and isn't saved.
+- An empty file is a new chart, and a missing one isn't created until the first edit.
