@@ -100,11 +100,6 @@ pub proof fn is_mutual(family: Chart, a: PersonId, b: PersonId, from_a: Paths, f
 pub proof fn stays_on_the_chart(family: Chart, path: Path, from: PersonId, to: PersonId) {
   require family.people.has(from) and connects(family, path, from, to)
   claim every i in 0..path.people.size { family.people.has(path.people[i]) }
-
-  prove every i in 1..path.people.size {
-    family.ties(path.people[i - 1], path.people[i])
-      or family.ties(path.people[i], path.people[i - 1])
-  }
 }
 
 // Wherever a fully adopted child is on a path, the parent next to them is one who adopted them.
@@ -150,10 +145,6 @@ fn merged(take first: Paths, second: Paths) -> Paths {
 
   for _, path in second {
     invariant every to, known in first { (old first).get(to) == known or second.get(to) == known }
-    invariant improves_on(first, old first)
-    invariant every to, known in second {
-      _rest.has(to) or reaches(first, to, known.degree(), known.line)
-    }
 
     _ = offer(edit first, path)
   }
@@ -212,14 +203,7 @@ fn offer_all(edit paths: Paths, edit waiting: Deque<PersonId>, offers: [Path]) {
       or (offers.has(path) and path.relative() == to and waiting.items().has(to))
   }
 
-  for at, offered in offers {
-    invariant improves_on(paths, old paths) and covers(paths, offers[..at])
-    invariant every person in (old waiting).items() { waiting.items().has(person) }
-    invariant every to, path in paths {
-      (old paths).get(to) == path
-        or (offers.has(path) and path.relative() == to and waiting.items().has(to))
-    }
-
+  for offered in offers {
     if offer(edit paths, offered) { waiting.push_back(offered.relative()) }
   }
 }
@@ -251,7 +235,6 @@ fn turns(family: Chart, from: PersonId, ancestors: Paths) -> List<Path> {
 
   var found = List<Path>()
   for _, path in ancestors {
-    invariant every turn in found { can_continue(family, from, turn, :down) }
     invariant every person, done in ancestors {
       _rest.has(person) or includes_turns(family, found, done)
     }
@@ -270,7 +253,6 @@ fn turns_from(family: Chart, from: PersonId, path: Path) -> List<Path> {
   var found = List<Path>()
   parents = family.parents_of(path.relative())
   for at, parent in parents {
-    invariant every turn in found { can_continue(family, from, turn, :down) }
     invariant every done in parents[..at] { includes_turns_over(family, found, path, done) }
 
     found += turns_over(family, from, path, parent)

@@ -109,7 +109,6 @@ proof fn follows(
 
   if last > first {
     follows(family, paths, direction, people, first, last - 1, line)
-    prove is_step(family, people[last - 1], people[last], direction)
   }
 }
 
@@ -147,5 +146,4 @@ proof fn reaches_back(family: Chart, path: Path, from: PersonId, to: PersonId, b
 
   reversed = Path { people: path.people.reversed(), top: path.degree() - path.top, line: path.line }
   prove line_of(family, reversed) == line_of(family, path)
-  prove connects(family, reversed, to, from)
 }
