@@ -41,16 +41,80 @@ pub fn Chart.by_name(self, people: [PersonId]) -> List<PersonId> {
   keyed.map(entry => entry.1)
 }
 
-pub fn Chart.add(edit self, take person: Person) -> PersonId { @people.add(person) }
+// Each edit claims what it changes, and with these, that it leaves the rest alone.
+pub spec fn Chart.differs_only_in_person(self, before: Chart, person: PersonId) -> Bool {
+  identical(@births, before.births)
+    and identical(@adoptions, before.adoptions)
+    and every other: PersonId {
+      other == person or @people.get(other) == before.people.get(other)
+    }
+}
 
-pub fn Chart.rename(edit self, person: PersonId, take name: Name) { @people.at(person).name = name }
+pub spec fn Chart.differs_only_in_birth(
+  self,
+  before: Chart,
+  child: PersonId,
+  parent: PersonId,
+) -> Bool {
+  identical(@people, before.people)
+    and identical(@adoptions, before.adoptions)
+    and every a: PersonId {
+      every b: PersonId {
+        (a == child and b == parent) or @births.has(a, b) == before.births.has(a, b)
+      }
+    }
+}
+
+pub spec fn Chart.differs_only_in_adoption(
+  self,
+  before: Chart,
+  child: PersonId,
+  parent: PersonId,
+) -> Bool {
+  identical(@people, before.people) and identical(@births, before.births) and every a: PersonId {
+    every b: PersonId {
+      (a == child and b == parent) or @adoptions.get(a, b) == before.adoptions.get(a, b)
+    }
+  }
+}
+
+// Whether this person is gone, and everyone else is as before, with their links to each other.
+pub spec fn Chart.lacks_only(self, before: Chart, person: PersonId) -> Bool {
+  not @people.has(person) and every a: PersonId {
+    a == person
+      or (@people.get(a) == before.people.get(a) and every b: PersonId {
+        b == person
+          or (@births.has(a, b) == before.births.has(a, b)
+            and @adoptions.get(a, b) == before.adoptions.get(a, b))
+      })
+  }
+}
+
+pub fn Chart.add(edit self, take person: Person) -> PersonId {
+  claim not (old @people).has(result) and @people.get(result) == old person
+  claim @differs_only_in_person(old self, result)
+
+  @people.add(person)
+}
+
+pub fn Chart.rename(edit self, person: PersonId, take name: Name) {
+  claim @people.at(person) == Person { ..(old @people).at(person), name: old name }
+  claim @differs_only_in_person(old self, person)
+
+  @people.at(person).name = name
+}
 
 pub fn Chart.set_living(edit self, person: PersonId, is_living: Bool) {
+  claim @people.at(person) == Person { ..(old @people).at(person), is_living }
+  claim @differs_only_in_person(old self, person)
+
   @people.at(person).is_living = is_living
 }
 
 // Removes a person, with their links to parents and to children.
 pub fn Chart.remove(edit self, person: PersonId) {
+  claim @lacks_only(old self, person)
+
   @births.remove_left(person)
   @births.remove_right(person)
   @adoptions.remove_left(person)
@@ -61,6 +125,7 @@ pub fn Chart.remove(edit self, person: PersonId) {
 pub fn Chart.add_birth(edit self, child: PersonId, parent: PersonId) {
   require @people.has(child) and @people.has(parent)
   claim if succeeds { @births.has(child, parent) } else { identical(self, old self) }
+  claim @differs_only_in_birth(old self, child, parent)
 
   if @births.has(child, parent) { fail Refusal.already_recorded }
   if @births.rights_of(child).size >= 2 { fail Refusal.third_parent }
@@ -72,6 +137,7 @@ pub fn Chart.add_birth(edit self, child: PersonId, parent: PersonId) {
 pub fn Chart.add_adoption(edit self, child: PersonId, parent: PersonId, kind: Adoption) {
   require @people.has(child) and @people.has(parent)
   claim if succeeds { @adoptions.get(child, parent) == kind } else { identical(self, old self) }
+  claim @differs_only_in_adoption(old self, child, parent)
 
   if @adoptions.get(child, parent) == kind { fail Refusal.already_recorded }
   if @would_be_own_ancestor(child, parent) { fail Refusal.own_ancestor }
@@ -80,10 +146,14 @@ pub fn Chart.add_adoption(edit self, child: PersonId, parent: PersonId, kind: Ad
 }
 
 pub fn Chart.remove_birth(edit self, child: PersonId, parent: PersonId) {
+  claim not @births.has(child, parent) and @differs_only_in_birth(old self, child, parent)
+
   _ = @births.remove(child, parent)
 }
 
 pub fn Chart.remove_adoption(edit self, child: PersonId, parent: PersonId) {
+  claim not @adoptions.has(child, parent) and @differs_only_in_adoption(old self, child, parent)
+
   _ = @adoptions.remove(child, parent)
 }
 
