@@ -1,4 +1,6 @@
 // The people on a chart, their births and adoptions, and which of those tie a child to a parent.
+part proofs/chart
+
 import idmap { Id, IdMap, ManyToMany }
 import text_search
 import unicode
@@ -8,6 +10,8 @@ pub data Person { name: Name, is_living: Bool = true }
 pub type PersonId = Id<Person>
 pub type Adoption = simple | full
 pub data Birth {}
+pub type Births = ManyToMany<Person, Person, Birth>
+pub type Adoptions = ManyToMany<Person, Person, Adoption>
 
 pub table Refusal  | message: Str {
   own_ancestor     | "nobody can be their own ancestor"
@@ -19,12 +23,41 @@ pub table Refusal  | message: Str {
 // and an adoption, as when a mother and a stepfather adopt her child together.
 pub type Chart {
   pub readonly people: IdMap<Person> = IdMap.new(),
-  pub readonly births: ManyToMany<Person, Person, Birth> = ManyToMany.new(),
-  pub readonly adoptions: ManyToMany<Person, Person, Adoption> = ManyToMany.new(),
+  pub readonly births: Births = ManyToMany.new(),
+  pub readonly adoptions: Adoptions = ManyToMany.new(),
 }
   // Every birth and adoption names two people who are on the chart.
   claim @births.joins(@people, @people)
   claim @adoptions.joins(@people, @people)
+  // Nobody is their own ancestor, through any births and adoptions, whether or not they're cut.
+  claim every line: Lineage {
+    not (is_recorded(@births, @adoptions, line) and line.is_loop())
+  }
+
+// Some people, each of whom is said to be a child of the next.
+pub spec data Lineage { people: List<PersonId> }
+
+pub spec fn is_recorded(births: Births, adoptions: Adoptions, line: Lineage) -> Bool {
+  every i in 1..line.people.size {
+    births.has(line.people[i - 1], line.people[i])
+      or adoptions.has(line.people[i - 1], line.people[i])
+  }
+}
+
+pub spec fn Lineage.leads(self, from: PersonId, to: PersonId) -> Bool {
+  @people.size > 0 and @people[0] == from and @people[@people.size - 1] == to
+}
+
+pub spec fn Lineage.is_loop(self) -> Bool {
+  @people.size > 1 and @people[0] == @people[@people.size - 1]
+}
+
+// Whether the first person is the second, or descends from them by recorded births and adoptions.
+pub spec fn Chart.descends(self, person: PersonId, ancestor: PersonId) -> Bool {
+  any line: Lineage {
+    is_recorded(@births, @adoptions, line) and line.leads(person, ancestor)
+  }
+}
 
 pub fn Chart.new() -> Chart { Chart {} }
 
@@ -130,7 +163,9 @@ pub fn Chart.add_birth(edit self, child: PersonId, parent: PersonId) {
   if @births.has(child, parent) { fail Refusal.already_recorded }
   if @births.rights_of(child).size >= 2 { fail Refusal.third_parent }
   if @would_be_own_ancestor(child, parent) { fail Refusal.own_ancestor }
+  spec before = self
   _ = @births.add(child, parent, Birth {})
+  proof makes_no_loop(before, @births, @adoptions, child, parent)
 }
 
 // If this parent has already adopted the child in the other way, the adoption is converted.
@@ -141,8 +176,10 @@ pub fn Chart.add_adoption(edit self, child: PersonId, parent: PersonId, kind: Ad
 
   if @adoptions.get(child, parent) == kind { fail Refusal.already_recorded }
   if @would_be_own_ancestor(child, parent) { fail Refusal.own_ancestor }
+  spec before = self
   _ = @adoptions.remove(child, parent)
   _ = @adoptions.add(child, parent, kind)
+  proof makes_no_loop(before, @births, @adoptions, child, parent)
 }
 
 pub fn Chart.remove_birth(edit self, child: PersonId, parent: PersonId) {
@@ -174,14 +211,37 @@ pub fn Chart.has_recorded_children(self, parent: PersonId) -> Bool {
 
 // Births that are cut count here, since removing the adoption would bring them back.
 fn Chart.would_be_own_ancestor(self, child: PersonId, parent: PersonId) -> Bool {
+  claim result == @descends(parent, child)
+
   var seen = Set.of([child]), waiting: List<PersonId> = [child]
+  prove is_recorded(@births, @adoptions, Lineage { people: [child] })
+  prove @descends(child, child)
   while waiting.pop() is some(person) {
+    invariant seen.has(child)
+    invariant every known in waiting { seen.has(known) and @descends(known, child) }
+    invariant every known in seen {
+      waiting.has(known) or (known != parent and @has_children_in(known, seen))
+    }
+
     if person == parent { return true }
-    for next in @births.lefts_of(person) + @adoptions.lefts_of(person) {
+    spec earlier = seen
+    children = @births.lefts_of(person) + @adoptions.lefts_of(person)
+    for at, next in children {
+      invariant every known in earlier { seen.has(known) }
+      invariant every done in children[..at] { seen.has(done) }
+      invariant every known in waiting { seen.has(known) and @descends(known, child) }
+      invariant every known in seen {
+        known == person
+          or waiting.has(known)
+          or (known != parent and @has_children_in(known, earlier))
+      }
+
+      proof child_descends(self, next, person, child)
       if seen.add(next) { waiting.push(next) }
     }
   }
 
+  proof holds_descendants(self, seen, parent, child)
   false
 }
 
