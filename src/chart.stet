@@ -29,10 +29,27 @@ pub type Chart {
   // Every birth and adoption names two people who are on the chart.
   claim @births.joins(@people, @people)
   claim @adoptions.joins(@people, @people)
+  // Nobody has three birth parents.
+  claim every child: PersonId { not has_three_parents(@births, child) }
   // Nobody is their own ancestor, through any births and adoptions, whether or not they're cut.
   claim every line: Lineage {
     not (is_recorded(@births, @adoptions, line) and line.is_loop())
   }
+
+pub spec fn has_three_parents(births: Births, child: PersonId) -> Bool {
+  any a: PersonId {
+    any b: PersonId {
+      any c: PersonId {
+        a != b
+          and a != c
+          and b != c
+          and births.has(child, a)
+          and births.has(child, b)
+          and births.has(child, c)
+      }
+    }
+  }
+}
 
 // Some people, each of whom is said to be a child of the next.
 pub spec data Lineage { people: List<PersonId> }
@@ -160,6 +177,12 @@ pub fn Chart.add_birth(edit self, child: PersonId, parent: PersonId) {
   claim if succeeds { @births.has(child, parent) } else { identical(self, old self) }
   claim @differs_only_in_birth(old self, child, parent)
 
+  // No birth is refused without cause.
+  claim fails
+    == ((old @births).has(child, parent)
+      or (old @births).rights_of(child).size >= 2
+      or (old self).descends(parent, child))
+
   if @births.has(child, parent) { fail Refusal.already_recorded }
   if @births.rights_of(child).size >= 2 { fail Refusal.third_parent }
   if @would_be_own_ancestor(child, parent) { fail Refusal.own_ancestor }
@@ -173,6 +196,9 @@ pub fn Chart.add_adoption(edit self, child: PersonId, parent: PersonId, kind: Ad
   require @people.has(child) and @people.has(parent)
   claim if succeeds { @adoptions.get(child, parent) == kind } else { identical(self, old self) }
   claim @differs_only_in_adoption(old self, child, parent)
+
+  // No adoption is refused without cause.
+  claim fails == ((old @adoptions).get(child, parent) == kind or (old self).descends(parent, child))
 
   if @adoptions.get(child, parent) == kind { fail Refusal.already_recorded }
   if @would_be_own_ancestor(child, parent) { fail Refusal.own_ancestor }
