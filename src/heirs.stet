@@ -34,7 +34,10 @@ pub spec fn is_living_collateral(family: Chart, paths: Paths, person: PersonId) 
 }
 
 pub fn succession(family: Chart, deceased: PersonId) -> Succession {
+  proved require family.people.has(deceased)
   claim result.deceased == deceased and result.is_right_for(family)
+  claim terminates
+  claim never panics
 
   paths = kinship.nearest_paths(family, deceased)
   heirs = family.by_name(nearest_of(paths, living_collaterals(family, paths)))

@@ -68,6 +68,8 @@ pub spec fn are_nearest(family: Chart, from: PersonId, paths: Paths) -> Bool {
 // Returns the nearest path from this person to each of their relatives, and to themselves.
 pub fn nearest_paths(family: Chart, from: PersonId) -> Paths {
   claim are_nearest(family, from, result)
+  claim terminates
+  claim never panics
 
   ancestors = spread(family, from, [], :up)
   others = spread(family, from, turns(family, from, ancestors), :down)
@@ -181,9 +183,14 @@ fn spread(family: Chart, from: PersonId, starts: [Path], direction: Direction) -
       waiting.items().has(to) or is_passed_on(family, paths, to, path, direction)
     }
 
+    invariant every next in waiting.items() { paths.has(next) }
+    decreases (family.people.size() + 1 - paths.size, total_distance(paths) + waiting.size)
+
     spec before = paths
     longer = longer_paths(family, from, paths[person], direction)
     offer_all(edit paths, edit waiting, longer)
+    proof has_a_path_each(family, from, before, direction)
+    proof has_a_path_each(family, from, paths, direction)
     prove is_passed_on(family, paths, person, before[person], direction)
     prove every to, path in before {
       if is_passed_on(family, before, to, path, direction) {
@@ -203,7 +210,18 @@ fn offer_all(edit paths: Paths, edit waiting: Deque<PersonId>, offers: [Path]) {
       or (offers.has(path) and path.relative() == to and waiting.items().has(to))
   }
 
+  claim every person in waiting.items() { (old waiting).items().has(person) or paths.has(person) }
+
+  // Nobody waits again unless they're newly reached, or their path has become nearer.
+  claim paths.size > old paths.size
+    or (paths.size == old paths.size
+      and total_distance(paths) + waiting.size <= total_distance(old paths) + old waiting.size)
+
   for offered in offers {
+    invariant paths.size > old paths.size
+      or (paths.size == old paths.size
+        and total_distance(paths) + waiting.size <= total_distance(old paths) + old waiting.size)
+
     if offer(edit paths, offered) { waiting.push_back(offered.relative()) }
   }
 }

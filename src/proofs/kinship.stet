@@ -147,3 +147,24 @@ proof fn reaches_back(family: Chart, path: Path, from: PersonId, to: PersonId, b
   reversed = Path { people: path.people.reversed(), top: path.degree() - path.top, line: path.line }
   prove line_of(family, reversed) == line_of(family, path)
 }
+
+// Why the search ends. There's at most one path for each person, and a path is only ever replaced
+// by a nearer one, which lowers this total.
+spec fn total_distance(paths: Paths) -> Int {
+  claim result >= 0
+
+  paths.values().sum(path => 3 * path.people.size + Int(path.line))
+}
+
+proof fn has_a_path_each(family: Chart, from: PersonId, paths: Paths, direction: Direction) {
+  require can_all_continue(family, from, paths, direction)
+  claim paths.size <= family.people.size() + 1
+
+  everyone = family.people.ids() + [from]
+  prove every person in paths.keys() { everyone.has(person) } by {
+    prove connects(family, paths[person], from, person)
+    prove person == from or family.people.has(person)
+  }
+
+  pigeonhole(paths.keys(), person => person, everyone)
+}
