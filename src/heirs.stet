@@ -11,11 +11,14 @@ pub data Succession {
   direct_line: List<PersonId>,
 }
 
-// Whether the paths are the nearest on this chart, and the heirs are exactly the living collateral
-// relatives at the lowest degree.
+// Whether the paths are the nearest on this chart, the heirs are exactly the living collateral
+// relatives at the lowest degree, and the direct line has every living ancestor and descendant.
 pub spec fn Succession.is_right_for(self, family: Chart) -> Bool {
   kinship.are_nearest(family, @deceased, @paths)
-    and every person: PersonId { @heirs.has(person) == is_heir(family, @paths, person) }
+    and (every person: PersonId { @heirs.has(person) == is_heir(family, @paths, person) })
+    and (every person: PersonId {
+      @direct_line.has(person) == is_living_in_direct_line(family, @paths, person)
+    })
 }
 
 pub spec fn is_heir(family: Chart, paths: Paths, person: PersonId) -> Bool {
@@ -31,6 +34,13 @@ pub spec fn is_living_collateral(family: Chart, paths: Paths, person: PersonId) 
     and found.is_living
     and paths.get(person) is some(path)
     and path.line != :direct
+}
+
+pub spec fn is_living_in_direct_line(family: Chart, paths: Paths, person: PersonId) -> Bool {
+  family.people.get(person) is some(found)
+    and found.is_living
+    and paths.get(person) is some(path)
+    and path.line == :direct
 }
 
 pub fn succession(family: Chart, deceased: PersonId) -> Succession {
@@ -69,6 +79,24 @@ pub proof fn siblings_inherit(
   line = kinship.blood_of(family, found.deceased, sibling, parent)
   over_parent = kinship.Path { people: [found.deceased, parent, sibling], top: 1, line }
   prove kinship.connects(family, over_parent, found.deceased, sibling)
+}
+
+// Nobody inherits from themselves, or from their own parent or child as if they were collateral.
+pub proof fn close_family_is_no_heir(family: Chart, found: Succession, person: PersonId) {
+  require found.is_right_for(family)
+  require person == found.deceased
+    or family.ties(found.deceased, person)
+    or family.ties(person, found.deceased)
+  claim not found.heirs.has(person)
+
+  path = if person == found.deceased {
+    kinship.Path { people: [person], top: 0, line: :direct }
+  } else {
+    top = if family.ties(found.deceased, person) { 1 } else { 0 }
+    kinship.Path { people: [found.deceased, person], top, line: :direct }
+  }
+
+  prove kinship.connects(family, path, found.deceased, person)
 }
 
 fn living_collaterals(family: Chart, paths: Paths) -> List<PersonId> {

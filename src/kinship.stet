@@ -10,9 +10,19 @@ pub type Line = direct | whole_blood | half_blood
 // The people from one person up to a common ancestor, who is at `top`, and then down to a relative.
 pub data Path { people: List<PersonId>, top: Size, line: Line } where top < people.size
 
-pub fn Path.degree(self) -> Size { @people.size - 1 }
+// Every claim about a degree calls these two, so each has a claim of its own.
+pub fn Path.degree(self) -> Size {
+  // It's the generations up to the common ancestor, and then those down.
+  claim result == @people[..@top].size + @people[@top + 1..].size
 
-pub fn Path.relative(self) -> PersonId { @people[@degree()] }
+  @people.size - 1
+}
+
+pub fn Path.relative(self) -> PersonId {
+  claim result == @people.last()
+
+  @people[@degree()]
+}
 
 pub fn Path.common_ancestor(self) -> PersonId { @people[@top] }
 

@@ -33,6 +33,8 @@ pub fn Sheet.new(take family: Chart, picked: PersonId?) -> Sheet {
 }
 
 fn is_deceased(family: Chart, person: PersonId) -> Bool {
+  claim result == (family.people.has(person) and not family.is_living(person))
+
   family.people.get(person) is some(found) and not found.is_living
 }
 
