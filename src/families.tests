@@ -37,7 +37,7 @@ pub fn family_of(clauses: Str) -> Chart {
 }
 
 // There are few people, so that generated links often meet.
-type Who = Int where 0 <= it < 7
+pub type Who = Int where 0 <= it < 7
 
 pub type Link = birth(Who, Who) | adoption(Who, Who, Adoption)
 
