@@ -100,6 +100,9 @@ pub fn generations(family: Chart, path: Path) -> List<Text> {
 }
 
 fn tie_note(family: Chart, child: PersonId, parent: PersonId) -> Text {
+  // A step is called an adoption exactly when no birth that still counts would make it.
+  claim result.is_empty() == (family.births.has(child, parent) and not family.is_cut_off(child))
+
   if family.births.has(child, parent) and not family.is_fully_adopted(child) { return "" }
   " ({family.adoptions.at(child, parent).name} adoption)"
 }
@@ -125,6 +128,8 @@ pub fn reasons(family: Chart, path: Path) -> List<Text> {
   for sibling in siblings {
     if family.parents_of(sibling).size == 1 {
       sentences.push("{family.name_of(sibling)} has no second parent on the chart.")
+    } else if family.births.rights_of(sibling).size < 2 and not family.is_fully_adopted(sibling) {
+      sentences.push("A birth parent of {family.name_of(sibling)} is missing from the chart.")
     }
   }
 

@@ -45,3 +45,18 @@ test "a sibling of whole blood, after a step-parent's adoption" {
 test "the direct line has no blood to explain" {
   expect explained("Ann born Dad", "Dad", "Ann") == "child, direct line\n    Dad\n1 ↓ Ann"
 }
+
+test "a birth parent who also adopts is a parent by birth, unless the birth is cut" {
+  family = "Ann born Mum; Ann simple Mum"
+  expect explained(family, "Ann", "Mum") == "parent, direct line\n    Ann\n1 ↑ Mum"
+  expect explained("{family}; Ann full Eve", "Mum", "Ann").ends_with("1 ↓ Ann (simple adoption)")
+}
+
+test "a simple adoption doesn't hide that a birth parent is missing" {
+  family = "Ann born Dad Mum; Bo born Dad"
+  expect explained("{family}; Bo simple Eve", "Ann", "Bo")
+    .ends_with("only Dad.\nA birth parent of Bo is missing from the chart.")
+
+  // After a full adoption, the missing parent would make no difference.
+  expect explained("{family}; Bo full Dad Eve", "Ann", "Bo").ends_with("share only Dad.")
+}
