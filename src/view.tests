@@ -1,5 +1,7 @@
 import ./chart_file
-import ./families { Link, family_of, named, tangle }
+import ./chart { Chart }
+import ./families { Link, Who, family_of, named, tangle }
+import ./kinship { Path }
 import ./screens { down, end }
 
 test "the chart marks the deceased, adoptions and births that are cut" {
@@ -91,6 +93,119 @@ test "a living person can't be picked, and the notice lasts until the next key" 
   var screen = heirs_of_ann("Ann born Mum; Bo born Mum")
   expect screen.press("").contains("Ann is living") and screen.app.sheet.picked() is none
   expect not screen.press(down).contains("Ann is living")
+}
+
+test "a half-blood relative is marked even if they aren't an heir" {
+  var screen = heirs_of_ann("Ann† born Dad Mum; Bo born Dad Mum; Cy† born Dad; Di born Cy")
+  rows = panel(screen.press(""), "Family chart")
+  expect rows.has("└─ Cy † 2° half") and rows.has("└─ Di 3° half") and rows.has("└─ Bo ★ 2°")
+}
+
+// Returns the lines of the panel whose title begins like this, without its scroll bar or its
+// padding.
+fn panel(text: Str, title: Str) -> List<Text> {
+  lines = text.lines()
+  top = lines.find_where(line => line.contains("╭ {title}")) else panic("no {title} in {text}")
+  first = lines[top].cut_text("╭ {title}").0.char_count() + 1
+  width = lines[top].char_list()[first..].find('╮') else panic("{title} has no corner")
+  var found = List<Text>()
+  for line in lines[top + 1..] {
+    cells = line.char_list()
+    if cells[first - 1] != '│' { break }
+    inside = cells[first..first + width].map(cell => "{cell}").join("").trim_suffix("┃")
+    if not inside.is_blank() { found.push(inside.words().list().join(" ")) }
+  }
+
+  found
+}
+
+fn check_chart_panel(text: Str, family: Chart, found: Succession) {
+  rows = panel(text, "Family chart")
+  expect rows.size == outline.Outline.new(family).rows.size
+  for row in rows {
+    // After the guides come the name, the notes on it and the degree.
+    words = row[row.find('P') else panic("no name in {row}")..].words().list()
+    person = named(family, words[0])
+    expect words.has("†") == not family.is_living(person)
+    marks = words[1..].filter(word => not ["†", "↔", "(simple)", "(full)", "(cut)"].has(word))
+    expected: Text = match found.paths.get(person) {
+      some(path) if not words.has("(cut)") => if person == found.deceased {
+        "◆ deceased"
+      } else {
+        star = if found.heirs.has(person) { "★ " } else { "" }
+        "{star}{path.degree()}°{if path.line is :half_blood { " half" } else { "" }}"
+      }
+      else => ""
+    }
+
+    expect marks.join(" ") == expected
+  }
+}
+
+fn check_heirs_panel(text: Str, family: Chart, found: Succession) {
+  var expected: List<Text> = match found.heirs {
+    [] => ["No living collateral relative."]
+    [only] => ["1 heir at degree {found.paths[only].degree()}"]
+    [.., last] => ["{found.heirs.size} heirs at degree {found.paths[last].degree()}"]
+  }
+
+  for heir in found.heirs.first_items(max_heir_rows) {
+    blood = if found.paths[heir].line is :half_blood { " half-blood" } else { "" }
+    expected.push("★ {family.name_of(heir)}{blood}")
+  }
+
+  if found.direct_line.size > 0 {
+    expected.push("Living in the direct line: {found.direct_line.size}")
+  }
+
+  for person in found.direct_line.first_items(max_direct_rows) {
+    expected.push("{family.name_of(person)} {found.paths[person].degree()}°")
+  }
+
+  expect panel(text, "Heirs of {family.name_of(found.deceased)} ") == expected
+}
+
+fn check_explanation(lines: [Text], family: Chart, path: Path) {
+  blood = ["direct line", "whole blood", "half-blood"][Int(path.line)]
+  expect lines[0].starts_with("Degree {path.degree()}: ") and lines[0].ends_with(", {blood}")
+  expect lines[1] == "{family.name_of(path.people[0])} †"
+  for at in 1..path.people.size {
+    (last, next) = (path.people[at - 1], path.people[at])
+    (arrow, child, parent) = if at <= path.top { ("↑", last, next) } else { ("↓", next, last) }
+    is_cut = family.people.ids().any(other => family.adoptions.get(child, other) == :full)
+    note: Text = match family.adoptions.get(child, parent) {
+      some(kind) if is_cut or not family.births.has(child, parent) => " ({kind.name} adoption)"
+      else => ""
+    }
+
+    dagger = if family.is_living(next) { "" } else { " †" }
+    expect lines[at + 1] == "{at} {arrow} {family.name_of(next)}{dagger}{note}"
+  }
+}
+
+// The answers are proved, so this reads them back off the screen.
+test "the screen shows the degree, the blood, the path and the heirs that were found" (
+  links: [Link; 12],
+  living: [Bool; 7],
+  picked: Who,
+) {
+  var family = tangle(links, living)
+  deceased = named(family, "P{picked}")
+  family.set_living(deceased, false)
+  found = heirs.succession(family, deceased)
+
+  var screen = screens.open(family, (140, 50))
+  text = screen.press("/p{picked}\r\r")
+  check_chart_panel(text, family, found)
+  check_heirs_panel(text, family, found)
+  for person in family.people.ids().filter(person => person != deceased) {
+    screen.app.select(person)
+    lines = panel(screen.press(""), family.name_of(person))
+    match found.paths.get(person) {
+      some(path) => check_explanation(lines, family, path)
+      none => expect lines[0] == "Not related to P{picked}."
+    }
+  }
 }
 
 test "any keys on any screen leave a chart that can be saved and read back" (
