@@ -59,3 +59,49 @@ test "everyone is drawn, and each child once for each way that they have parents
     expect rows.count(row => row.role is :child(_)) == origins(family, person).size
   }
 }
+
+// Reads the parents of a child's row as a person would: the last partners drawn at the depth above
+// it, and whoever they're drawn below.
+fn drawn_parents(rows: [Row], at: Size) -> List<PersonId> {
+  depth = rows[at].depth - 1
+  head = rows[..at].find_last_where(row => row.depth == depth and row.role is not :partner)
+    else panic("a child is below someone")
+  var partners = List<PersonId>()
+  for above in head + 1..at {
+    if rows[above].depth != depth { continue }
+    if rows[above - 1].role is not :partner { partners.clear() }
+    partners.push(rows[above].person)
+  }
+
+  [rows[head].person] + partners
+}
+
+test "the outline shows each birth and adoption once, as what it is, and no others" (
+  links: [Link; 12],
+) {
+  family = tangle(links, [true; 7])
+  rows = Outline.new(family).rows
+  var shown = List<(PersonId, PersonId, Descent)>()
+  for at, row in rows {
+    if row.role is :child(descent) {
+      shown += drawn_parents(rows, at).map(parent => (row.person, parent, descent))
+    }
+  }
+
+  everyone = family.people.ids()
+  var recorded = List<(PersonId, PersonId, Descent)>()
+  for child in everyone {
+    is_cut = everyone.any(other => family.adoptions.get(child, other) == :full)
+    for parent in everyone {
+      if family.births.has(child, parent) {
+        recorded.push((child, parent, if is_cut { :cut_birth } else { :birth }))
+      }
+
+      if family.adoptions.get(child, parent) is some(kind) {
+        recorded.push((child, parent, :adoption(kind)))
+      }
+    }
+  }
+
+  expect shown.size == recorded.size and recorded.all(link => shown.has(link))
+}
