@@ -1,0 +1,124 @@
+// Runs the real main on a simulated machine, where the file can be looked at while the editor runs.
+import extra/tui
+import server/scenarios {
+  HostProcess, becomes_true, power_loss, read_file, set_disk_fault, start_command, wait, write_file,
+}
+import ./chart_file
+import ./families { family_of }
+import ./main
+
+fn screen_of(editor: HostProcess) -> Text {
+  var pane = tui.Pane.new(80, 24, 0)
+  _ = pane.push(editor.terminal_output().bytes)
+  pane.frame(0).text()
+}
+
+fn press(editor: HostProcess, keys: Str, expected: Str) {
+  editor.type_text(keys)
+  expect becomes_true(1s, () => screen_of(editor).contains(expected))
+}
+
+fn start_editor() -> HostProcess {
+  editor = start_command("family.json", has_terminal: true)
+  press(editor, "", "Family chart")
+  editor
+}
+
+fn is_saved(clauses: Str) -> Bool {
+  read_file("family.json") == chart_file.encode(family_of(clauses))
+}
+
+test "each kind of edit is in the file by the time it's shown, and survives a power cut"
+    with scenarios {
+  scenarios.run(main.main, autostart: false, () => {
+    editor = start_editor()
+    steps: List<(Str, Str, Str)> = [
+      ("aAnn\r", "Added Ann", "Ann"),
+      ("re\r", "Renamed", "Anne"),
+      ("l", "as deceased", "Anne†"),
+      ("bMum\r", "Born to Mum", "Anne† born Mum"),
+      ("sEve\r", "are kept", "Anne† born Mum; Anne simple Eve"),
+      ("fEve\r", "are cut", "Anne† born Mum; Anne full Eve"),
+      ("u\r", "Unlinked", "Anne†; Mum; Anne full Eve"),
+      ("cBo\r", "Other birth parent", "Anne†; Mum; Anne full Eve; Bo born Anne"),
+      ("Mum\r", "Bo: Born to Anne and Mum", "Anne†; Mum; Anne full Eve; Bo born Anne Mum"),
+      ("/bo\rdy", "Deleted Bo", "Anne†; Mum; Anne full Eve"),
+    ]
+
+    for (keys, shown, saved) in steps {
+      press(editor, keys, shown)
+      expect is_saved(saved)
+    }
+
+    power_loss()
+    expect is_saved("Anne†; Mum; Anne full Eve")
+  })
+}
+
+test "a save that fails is tried again until it works, with no key pressed" with scenarios {
+  scenarios.run(main.main, autostart: false, () => {
+    editor = start_editor()
+    press(editor, "aAnn\r", "Added Ann")
+    for (keys, before, after) in [("l", "Ann", "Ann†"), ("l?", "Ann†", "Ann")] {
+      set_disk_fault(:full)
+      press(editor, keys, "Not saved")
+      wait(30s)
+      expect screen_of(editor).contains("Not saved") and is_saved(before)
+
+      set_disk_fault(:ok)
+      expect becomes_true(3s, () => is_saved(after) and not screen_of(editor).contains("Not saved"))
+    }
+  })
+}
+
+test "an edit that's still unsaved gets a last try, however the editor ends" with scenarios {
+  scenarios.run(main.main, autostart: false, () => {
+    editor = start_editor()
+    set_disk_fault(:full)
+    press(editor, "aAnn\r", "Not saved")
+    is_mended = each(true, false)
+    if is_mended { set_disk_fault(:ok) }
+    match each(0..4) {
+      0 => editor.type_text("q")
+      1 => editor.type_text("\x03")
+      2 => editor.signal(:term)
+      else => editor.signal(:hup)
+    }
+
+    expect editor.wait_for_exit(1s) is not none
+    expect is_saved("Ann") == is_mended
+    expect editor.stdout().contains(`"name": "Ann"`) == not is_mended
+  })
+}
+
+test "what another program wrote is never overwritten, by an edit, a retry or quitting"
+    with scenarios {
+  scenarios.run(main.main, autostart: false, () => {
+    editor = start_editor()
+    if each(false, true) { press(editor, "aAnn\r", "Added Ann") }
+    theirs: Text = each("", "shopping list", chart_file.encode(family_of("Zed")))
+    write_file("family.json", theirs)
+    press(editor, "aBo\r", "Not saved: another program has changed the file")
+    wait(30s)
+    press(editor, "aCy\r", "Added Cy")
+    editor.type_text("q")
+    expect editor.wait_for_exit(1s) == 1 and read_file("family.json") == theirs
+    expect editor.stdout().contains(`"name": "Bo"`) and editor.stdout().contains(`"name": "Cy"`)
+  })
+}
+
+test "of two editors that save at once, one keeps its edit and the other is told" with scenarios {
+  scenarios.run(main.main, autostart: false, () => {
+    if each(false, true) { write_file("family.json", "") }
+    (first, second) = (start_editor(), start_editor())
+    simulate(only: [], () => {
+      first.type_text("aAnn\r")
+      second.type_text("aBo\r")
+      wait(5s)
+    })
+
+    expect is_saved("Ann") or is_saved("Bo")
+    expect screen_of(first).contains("Not saved") == is_saved("Bo")
+    expect screen_of(second).contains("Not saved") == is_saved("Ann")
+  })
+}
