@@ -41,6 +41,11 @@ pub type App {
   pub readonly choices: List<Choice> = [],
   pub highlighted: Size = 0,
 }
+  // A save is skipped if the revision is the same, so no edit may go uncounted.
+  claim every method {
+    @revision > old @revision
+      or (@revision == old @revision and identical(@sheet.family, old @sheet.family))
+  }
 
 pub fn App.new(take family: Chart) -> App { App { sheet: Frozen.of(Sheet.new(family, none)) } }
 

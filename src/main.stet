@@ -2,6 +2,7 @@
 //
 // Edits the family chart in FILE, and names the nearest collateral heirs of anyone on it.
 import cli
+import file_changes
 import io
 import screen_io { ScreenIo }
 import terminal
@@ -21,6 +22,9 @@ Options is cli.Cli { file as "FILE" }
 const time_to_stop = 5s
 
 const retry_interval = 2s
+
+// The file is only ever replaced by the call that first checks that nobody else has changed it.
+claim never uses files except [file_changes.snapshot, file_changes.Snapshot.replace_if_unchanged]
 
 type State { app: App, storage: Storage }
 

@@ -27,6 +27,11 @@ pub fn open(path: Path) -> (Storage, Chart) {
 
 // Does nothing if this revision is already saved. After a failure it can be called again.
 pub fn Storage.save(edit self, path: Path, family: Chart, revision: Int) {
+  // A revision only counts as saved once it has been written, and otherwise there's a problem to
+  // show.
+  claim revision == old @saved_revision or (@problem is none) == (@saved_revision == revision)
+  claim if @saved_revision != old @saved_revision { Snapshot.replace_if_unchanged returned _ }
+
   if revision == @saved_revision { return }
   @write(path, chart_file.encode(family)) catch e {
     @problem = if e.reason is :changed { "another program has changed the file" } else { "{e}" }
