@@ -183,19 +183,13 @@ fn check_explanation(lines: [Text], family: Chart, path: Path) {
   }
 }
 
-// The answers are proved, so this reads them back off the screen.
-test "the screen shows the degree, the blood, the path and the heirs that were found" (
-  links: [Link; 12],
-  living: [Bool; 7],
-  picked: Who,
-) {
-  var family = tangle(links, living)
-  deceased = named(family, "P{picked}")
-  family.set_living(deceased, false)
+// The answers are proved, so this reads them back off the screen. Every name has to begin with P.
+fn check_screen(family: Chart, name: Str) {
+  deceased = named(family, name)
   found = heirs.succession(family, deceased)
-
   var screen = screens.open(family, (140, 50))
-  text = screen.press("/p{picked}\r\r")
+  screen.app.select(deceased)
+  text = screen.press("\r")
   check_chart_panel(text, family, found)
   check_heirs_panel(text, family, found)
   for person in family.people.ids().filter(person => person != deceased) {
@@ -203,9 +197,28 @@ test "the screen shows the degree, the blood, the path and the heirs that were f
     lines = panel(screen.press(""), family.name_of(person))
     match found.paths.get(person) {
       some(path) => check_explanation(lines, family, path)
-      none => expect lines[0] == "Not related to P{picked}."
+      none => expect lines[0] == "Not related to {name}."
     }
   }
+}
+
+test "the screen shows the degree, the blood, the path and the heirs that were found" (
+  links: [Link; 12],
+  living: [Bool; 7],
+  picked: Who,
+) {
+  var family = tangle(links, living)
+  family.set_living(named(family, "P{picked}"), false)
+  check_screen(family, "P{picked}")
+}
+
+test "it does for distant cousins too, whom a generated chart is too small to hold" {
+  var clauses = "Pa0† born Pop Pam; Pb0† born {each("Pop Pam", "Pop Pia")}"
+  for n in 1..=5 {
+    clauses.add("; Pa{n}† born Pa{n - 1}; Pb{n}† born Pb{n - 1}")
+  }
+
+  check_screen(family_of("{clauses}; Pat born Pb5; Pip simple Pb5; Pru born Pat"), "Pa5")
 }
 
 test "any keys on any screen leave a chart that can be saved and read back" (
