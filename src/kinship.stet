@@ -188,19 +188,22 @@ fn spread(family: Chart, from: PersonId, starts: [Path], direction: Direction) -
   offer_all(edit paths, edit waiting, starts)
   while waiting.pop_front() is some(person) {
     invariant can_all_continue(family, from, paths, direction)
+
+    // A path is only replaced by a nearer one, so no start is ever lost.
     invariant reaches(paths, from, 0, :direct) and covers(paths, starts)
     invariant every to, path in paths {
       waiting.items().has(to) or is_passed_on(family, paths, to, path, direction)
     }
 
     invariant every next in waiting.items() { paths.has(next) }
+
+    // Each turn reaches someone new, or else shortens a path or the queue.
     decreases (family.people.size() + 1 - paths.size, total_distance(paths) + waiting.size)
 
     spec before = paths
     longer = longer_paths(family, from, paths[person], direction)
     offer_all(edit paths, edit waiting, longer)
     proof has_a_path_each(family, from, before, direction)
-    proof has_a_path_each(family, from, paths, direction)
     prove is_passed_on(family, paths, person, before[person], direction)
     prove every to, path in before {
       if is_passed_on(family, before, to, path, direction) {
@@ -228,10 +231,6 @@ fn offer_all(edit paths: Paths, edit waiting: Deque<PersonId>, offers: [Path]) {
       and total_distance(paths) + waiting.size <= total_distance(old paths) + old waiting.size)
 
   for offered in offers {
-    invariant paths.size > old paths.size
-      or (paths.size == old paths.size
-        and total_distance(paths) + waiting.size <= total_distance(old paths) + old waiting.size)
-
     if offer(edit paths, offered) { waiting.push_back(offered.relative()) }
   }
 }

@@ -81,7 +81,6 @@ proof fn makes_no_loop(
   }
 
   prove is_recorded(before.births, before.adoptions, Lineage { people: [child] })
-  prove before.descends(child, child)
   prove every line: Lineage {
     if is_recorded(births, adoptions, line) and line.is_loop() {
       is_recorded(before.births, before.adoptions, line)

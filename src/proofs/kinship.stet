@@ -161,10 +161,6 @@ proof fn has_a_path_each(family: Chart, from: PersonId, paths: Paths, direction:
   claim paths.size <= family.people.size() + 1
 
   everyone = family.people.ids() + [from]
-  prove every person in paths.keys() { everyone.has(person) } by {
-    prove connects(family, paths[person], from, person)
-    prove person == from or family.people.has(person)
-  }
 
   pigeonhole(paths.keys(), person => person, everyone)
 }
