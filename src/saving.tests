@@ -1,4 +1,5 @@
 // Runs the real main on a simulated machine, where the file can be looked at while the editor runs.
+import sim
 import extra/tui
 import server/scenarios {
   HostProcess, becomes_true, power_loss, read_file, set_disk_fault, start_command, wait, write_file,
@@ -112,6 +113,8 @@ test "of two editors that save at once, one keeps its edit and the other is told
     if each(false, true) { write_file("family.json", "") }
     (first, second) = (start_editor(), start_editor())
     simulate(only: [], () => {
+      // Each step of a save may be resumed late, and all of them have to fit in the wait below.
+      sim.set_max_delay(50ms)
       first.type_text("aAnn\r")
       second.type_text("aBo\r")
       wait(5s)
