@@ -77,6 +77,14 @@ test "part of a name is a new person, unless a match is chosen" {
   expect screen.press("bnne{down}\r").contains("Bo: Born to Jean and Jeanne.")
 }
 
+test "a father's whole name means him, in capitals or with other spaces, so his son is an heir" {
+  var screen = screens.open(family_of("Ann†; Bo"))
+  _ = screen.press("bJohann Strauß\r")
+  name = each("Johann STRAUSS", "Johann  Strauß", "Johann\u{a0}Strauß", "Johann Strauß\u{200b}")
+  expect screen.press("/bo\rb{name}\r").contains("3 people")
+  expect screen.press("/ann\r\r").contains("★ Bo")
+}
+
 test "a namesake can be added by choosing the new person" {
   var screen = screens.open(family_of("Paul"))
   expect screen.press("bPaul\r").contains("nobody can be their own ancestor")
