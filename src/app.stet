@@ -1,6 +1,7 @@
 // The state of the editor, and what the user can do to it. It knows nothing about keys or files.
 import unicode
 import ./chart { Adoption, Chart, Name, Person, PersonId }
+import ./directory
 import ./outline { Descent }
 import ./sheet { Sheet }
 import ./wording
@@ -110,8 +111,8 @@ pub fn App.search(edit self, purpose: Purpose) {
 
   // A new "Jean" is part of the name "Jeanne", so only a whole name is taken to mean someone here.
   matches = @sheet.directory.matches(name)
-  key = unicode.name_key(name)
-  if matches.find_where(person => unicode.name_key(@sheet.family.name_of(person)) == key)
+  key = directory.key_of(name)
+  if matches.find_where(person => directory.key_of(@sheet.family.name_of(person)) == key)
       is some(at) {
     @highlighted = at + 1
   }
