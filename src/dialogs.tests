@@ -12,6 +12,13 @@ test "/ jumps to a person by part of their name" {
   expect screen.selected_name() == "Claire"
 }
 
+test "a whole name jumps to that person, and not to one with the same letters" {
+  (other, wanted) = each(("Ana García López", "Ana López García"), ("Rene Roux", "René Roux"))
+  var screen = screens.open(Chart.new())
+  _ = screen.press("a{other}\ra{wanted}\r")
+  expect screen.press("/{wanted}\rl").contains("Marked {wanted} as deceased.")
+}
+
 test "with no match Enter does nothing, letters aren't commands, and Esc goes back" {
   var screen = screens.open(family_of(martins))
   expect screen.press("/qqq\r").contains("Jump to") and not screen.session.has_quit()
