@@ -73,3 +73,15 @@ test "any other name links a new person" (
   others = people.filter(person => person.0.list() != name.list())
   expect linked_by(others, written(name, writing)) == others.size + 1
 }
+
+test "someone's whole name jumps to a person of that name, whoever else is on the chart" (
+  people: [(Words, Writing); 12],
+  writing: Writing,
+) {
+  var screen = screens.open(chart_of(people))
+  for (name, _) in people {
+    _ = screen.press("/{written(name, writing)}\r")
+    selected = screen.app.selected() else panic("the chart isn't empty")
+    expect people[screen.app.sheet.family.people.position_of(selected)].0.list() == name.list()
+  }
+}
