@@ -24,6 +24,7 @@
 - A child has at most two birth parents, and any number of adoptive ones. Recording the other kind of adoption by the same parent converts it.
 - A birth that's cut still counts when a link is refused for making someone their own ancestor.
 - New people are living. Names needn't be unique, and people are listed alphabetically.
+- A search lists anyone whose whole name was typed before its other matches.
 - When choosing a parent or a child, what's typed is a new person, unless it's someone's whole name or a match is chosen with the arrows. Case, spacing and invisible characters make no difference to a name, but accents and punctuation do.
 - The picked person is dropped if they're marked as living or deleted, and isn't saved.
 - An empty file is a new chart, and a missing one isn't created until the first edit.

@@ -111,10 +111,9 @@ pub fn App.search(edit self, purpose: Purpose) {
 
   // A new "Jean" is part of the name "Jeanne", so only a whole name is taken to mean someone here.
   matches = @sheet.directory.matches(name)
-  key = directory.key_of(name)
-  if matches.find_where(person => directory.key_of(@sheet.family.name_of(person)) == key)
-      is some(at) {
-    @highlighted = at + 1
+  if matches.first() is some(best)
+      and directory.key_of(@sheet.family.name_of(best)) == directory.key_of(name) {
+    @highlighted = 1
   }
 
   @choices = [Choice.new_person(name)] + matches.map(person => Choice.existing(person))

@@ -24,5 +24,9 @@ pub fn key_of(name: Str) -> Text {
 
 // Returns everyone whose name has the typed letters in order, with the best match first.
 pub fn Directory.matches(self, typed: Str) -> List<PersonId> {
-  fuzzy.query(key_of(typed)).best_match_indexes(@keys, @keys.size).map(at => @people[at])
+  key = key_of(typed)
+  ranked = fuzzy.query(key).best_match_indexes(@keys, @keys.size)
+
+  // That ranking ignores accents and the order of words, so it may not put a whole name first.
+  ranked.sorted_by(at => @keys[at] != key).map(at => @people[at])
 }
