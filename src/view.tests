@@ -101,6 +101,14 @@ test "a half-blood relative is marked even if they aren't an heir" {
   expect rows.has("└─ Cy † 2° half") and rows.has("└─ Di 3° half") and rows.has("└─ Bo ★ 2°")
 }
 
+test "a long name doesn't hide that a sibling is deceased, or is cut off" {
+  (dead, cut) = ("Marie-Madeleine-de-la-Fontaine", "Marie-Christine-Delacroix-Martin-de-Brie")
+  var screen = heirs_of_ann("Ann† born Dad; {dead}† born Dad; {cut} born Dad; {cut} full Eve")
+  rows = panel(screen.press(""), "Family chart")
+  expect rows.any(row => row.contains("Marie-Madeleine") and row.ends_with(" † 2° half"))
+  expect rows.any(row => row.contains("Marie-Christine") and row.ends_with(" (cut) ↔"))
+}
+
 // Returns the lines of the panel whose title begins like this, without its scroll bar or its
 // padding.
 fn panel(text: Str, title: Str) -> List<Text> {
