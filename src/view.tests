@@ -1,5 +1,5 @@
 import ./chart_file
-import ./chart { Chart }
+import ./chart { Chart, Name }
 import ./families { Link, Who, family_of, named, tangle }
 import ./kinship { Path }
 import ./screens { down, end }
@@ -227,6 +227,40 @@ test "it does for distant cousins too, whom a generated chart is too small to ho
   }
 
   check_screen(family_of("{clauses}; Pat born Pb5; Pip simple Pb5; Pru born Pat"), "Pa5")
+}
+
+// Returns the chart's marks from top to bottom, without its guides or its names.
+fn marks_of(text: Str) -> List<Text> {
+  signs = ["†", "↔", "(simple)", "(full)", "(cut)", "◆", "deceased", "★", "half"]
+  words = panel(text, "Family chart").flat_map(row => row.words().map(word => Text(word)))
+  words.filter(word => signs.has(word) or word.ends_with("°"))
+}
+
+// The tests above say that the marks on a wide screen are right.
+test "long names and a narrow screen lose none of the chart's marks, whoever is selected" (
+  links: [Link; 12],
+  living: [Bool; 7],
+  picked: Who,
+  name_sizes: [u8; 7],
+  extra_columns: u8,
+) {
+  var family = tangle(links, living)
+  deceased = named(family, "P{picked}")
+  family.set_living(deceased, false)
+  var wide = screens.open(family, (140, 50))
+  wide.app.pick(deceased)
+  expected = marks_of(wide.press(""))
+
+  for at, person in family.people.ids() {
+    family.rename(person, Name("P{at}{"x".repeat(name_sizes[at] % 60)}"))
+  }
+
+  var narrow = screens.open(family, (60 + extra_columns % 40, 50))
+  narrow.app.pick(deceased)
+  for row in 0..narrow.app.sheet.outline.rows.size {
+    narrow.app.row = row
+    expect marks_of(narrow.press("")) == expected
+  }
 }
 
 test "any keys on any screen leave a chart that can be saved and read back" (
