@@ -112,15 +112,25 @@ fn chart_panel(edit app: App) {
 fn chart_row(sheet: Sheet, row: Row, first_column: Size) {
   is_cut = row.role is :child(:cut_birth)
   has_other_place = sheet.outline.rows_of(row.person).size > 1
-  runs: List<Run> = [
+  name_style = Style { dim: is_cut }
+  name: List<Run> = [
     Run { text: row.guides, style: muted },
-    Run { text: wording.full_name(sheet.family, row.person), style: Style { dim: is_cut } },
+    Run { text: sheet.family.name_of(row.person), style: name_style },
+  ]
+
+  marks: List<Run> = [
+    Run { text: if sheet.family.is_living(row.person) { "" } else { " †" }, style: name_style },
     Run { text: role_note(row.role), style: Style { color: if is_cut { :red } else { :cyan } } },
     Run { text: if has_other_place { " ↔" } else { "" }, style: muted },
   ]
 
   ui.row(gap: 1, () => {
-    ui.styled_text(runs, wraps: false, width: :fill, first_column: first_column)
+    // If they don't both fit, it's the name that's shortened.
+    ui.with_size(height: :fixed(1), (columns, _) => ui.row(() => {
+      width = max(min(tui.row_width(name) - first_column, columns - tui.row_width(marks)), 0)
+      ui.styled_text(name, wraps: false, width: :fixed(width), first_column: first_column)
+      ui.styled_text(marks, wraps: false)
+    }))
 
     // A degree beside a cut birth would seem to be counted through it.
     if sheet.picked() is not none and not is_cut { degree_mark(sheet, row.person) }

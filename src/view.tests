@@ -24,6 +24,7 @@ test "a deep chart scrolls sideways to the selected person" {
   clauses = List.filled_by(40, n => "Child{n + 1} born Child{n}")
   var screen = screens.open(family_of(clauses.join(";")))
   expect screen.press(end).contains("└─ Child40")
+  expect screen.press("l").contains("└─ Child40 †")
 }
 
 const estate = "Ann† born Dad† Mum; Bo born Dad Mum; Cy born Dad Eve; Di born Dad Mum; Di full Zed"
