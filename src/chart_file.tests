@@ -48,6 +48,8 @@ test "a file that breaks a rule is refused" {
   expect decode(four_people(twice)) fails Damage.refused(1, :already_recorded)
 }
 
+expect "{Damage.refused(1, :third_parent)}" == "person 1: a child has at most two birth parents"
+
 test "a misspelled field, a blank name and other JSON are refused" {
   expect decode(four_people(`"id":1,"adoption":[]`)) fails json.Error { .. }
   expect decode(four_people(`"id":1`).replace(`"A"`, `" "`)) fails json.Error { .. }

@@ -55,6 +55,15 @@ test "a chart that can't be saved is printed at the end" {
   expect Stdout.out.contains("Not saved") and Stdout.out.contains(`"name": "Ann"`)
 }
 
+test "the last words say plainly why the chart isn't saved" {
+  run_as_written()
+  Fs.free_bytes = 0
+  Stdin.after(1s, "aAnn\rq")
+  expect main() == 1
+  expect Log.lines.last()
+    == `kinship: the chart isn't saved, so it's printed above: "family.json": the disk is full`
+}
+
 test "the terminal is put back after SIGTERM" {
   run_as_written()  // If the signal were lost, the program would rightly keep running.
   Signals.after(1s, :term)
