@@ -2,6 +2,7 @@
 // has to keep the same rules as the editor does.
 import graph
 import json { Json }
+import system
 import ./chart { Adoption, Chart, Name, Person, PersonId, Refusal }
 
 data SavedChart { people: List<SavedPerson> }
@@ -25,7 +26,7 @@ pub Damage is Shown {
     match self {
       :repeated_id(id) => "two people have the id {id}"
       :unknown_id(id) => "nobody has the id {id}"
-      :refused(id, refusal) => "person {id}: {refusal.message}"
+      :refused(id, refusal) => "person {id}: {system.unquoted_line(refusal.message)}"
     }
   }
 }

@@ -5,6 +5,7 @@ import cli
 import file_changes
 import io
 import screen_io { ScreenIo }
+import system
 import terminal
 import extra/term_ui as ui
 import extra/tui { Style }
@@ -58,7 +59,7 @@ fn save_or_print(path: Path, edit state: State) -> Bool {
   state.save(path)
   problem = state.storage.problem else return true
   Console.print(chart_file.encode(state.app.sheet.family))
-  Log.line("kinship: the chart isn't saved, so it's printed above: {problem}")
+  Log.line("kinship: the chart isn't saved, so it's printed above: {system.unquoted_line(problem)}")
   false
 }
 
