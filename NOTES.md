@@ -6,6 +6,9 @@
 - **Does a step-parent's full adoption cut off the other birth parent too?** The spec makes no exception, so it does. To keep that parent, record them as adopting the child as well.
 - **Does a full adoption cut another adoption?** The spec only has it cut the birth family, so every adoption on the chart counts.
 - **What if two paths are equally short?** The direct line comes first, then whole blood, then half-blood. So a double cousin is half-blood only if every shortest path is.
+- **Should an ancestor or descendant always be in the direct line?** After an adoption within the family they can be a collateral too, and here they go by their nearest path. So a great-grandmother whose own parent adopted the deceased is an heir, as a sibling, and isn't in the direct line. The alternative is to list her in both.
+- **Should a namesake have to be confirmed?** When choosing a parent or a child, Enter after someone's whole name links that person, or the first of several. So a newborn Jean Martin is taken for his cousin of that name, unless "New person" is chosen. And a name that differs in an accent or an apostrophe (Emile and Émile, d'Arc and d’Arc) is a new person. Either slip can change the heirs. The alternative is to make the user choose with the arrows.
+- **Should a chart that can't be saved go to a second file?** It's only printed at the end, so it's lost if the terminal is closed, and a long one may not fit in the scrollback. Once the file has been changed, moved or deleted, nothing more is saved unless it's put back, and `q` doesn't ask first. A rescue file would need leave to write beside the chart.
 
 ## Rules that must always hold
 1. The degree between two people is the number of generations up to their nearest common ancestor and down again, and it's the same in both directions.
@@ -20,11 +23,11 @@
 - A degree only goes up and then down, so two people aren't related just by having a child together.
 - Half-blood relatives rank with whole-blood ones of the same degree. The mark doesn't change who is an heir.
 - Adoptive parents count toward whole blood, and birth parents who are cut off don't.
-- Someone who's both in the direct line and a collateral, as after an adoption by a grandparent, goes by their nearest path.
 - A child has at most two birth parents, and any number of adoptive ones. Recording the other kind of adoption by the same parent converts it.
 - A birth that's cut still counts when a link is refused for making someone their own ancestor.
 - New people are living. Names needn't be unique, and people are listed alphabetically.
 - A search lists anyone whose whole name was typed before its other matches.
-- When choosing a parent or a child, what's typed is a new person, unless it's someone's whole name or a match is chosen with the arrows. Case, spacing and invisible characters make no difference to a name, but accents and punctuation do.
+- When choosing a parent or a child, what's typed is a new person, unless it's someone's whole name or a match is chosen with the arrows. Case, spacing and invisible characters make no difference to a name, but accents and punctuation do, as does the dot on a Turkish İ.
+- A name that's too long for its row on the chart is shortened, and its marks are kept.
 - The picked person is dropped if they're marked as living or deleted, and isn't saved.
 - An empty file is a new chart, and a missing one isn't created until the first edit.

@@ -12,7 +12,7 @@ pub data Succession {
 }
 
 // Whether the paths are the nearest on this chart, the heirs are exactly the living collateral
-// relatives at the lowest degree, and the direct line has every living ancestor and descendant.
+// relatives at the lowest degree, and the direct line is the living whose nearest path is direct.
 pub spec fn Succession.is_right_for(self, family: Chart) -> Bool {
   kinship.are_nearest(family, @deceased, @paths)
     and (every person: PersonId { @heirs.has(person) == is_heir(family, @paths, person) })
