@@ -1,12 +1,6 @@
 # Notes
 
 ## Open questions about the spec
-- **Are parents and children heirs?** The spec asks for the nearest *collateral* heirs, but its last rule says "living relatives". Here the heirs are collateral only. Living ancestors and descendants are listed apart, under the heirs, so that nobody overlooks them.
-- **Is a sibling half-blood when the second parent is unknown?** "Share only one parent" is read as the chart stands, so yes. The explanation says when a birth parent is missing from the chart, unless a full adoption makes that irrelevant.
-- **Does a step-parent's full adoption cut off the other birth parent too?** The spec makes no exception, so it does. To keep that parent, record them as adopting the child as well.
-- **Does a full adoption cut another adoption?** The spec only has it cut the birth family, so every adoption on the chart counts.
-- **What if two paths are equally short?** The direct line comes first, then whole blood, then half-blood. So a double cousin is half-blood only if every shortest path is.
-- **Should an ancestor or descendant always be in the direct line?** After an adoption within the family they can be a collateral too, and here they go by their nearest path. So a great-grandmother whose own parent adopted the deceased is an heir, as a sibling, and isn't in the direct line. The alternative is to list her in both.
 - **Should a namesake have to be confirmed?** When choosing a parent or a child, Enter after someone's whole name links that person, or the first of several. So a newborn Jean Martin is taken for his cousin of that name, unless "New person" is chosen. And a name that differs in an accent or an apostrophe (Emile and Émile, d'Arc and d’Arc) is a new person. Either slip can change the heirs. The alternative is to make the user choose with the arrows.
 - **Should a chart that can't be saved go to a second file?** It's only printed at the end, so it's lost if the terminal is closed, and a long one may not fit in the scrollback. Once the file has been changed, moved or deleted, nothing more is saved unless it's put back, and `q` doesn't ask first. A rescue file would need leave to write beside the chart.
 
@@ -17,9 +11,15 @@
 4. The listed heirs are exactly the living collateral relatives at the lowest degree found.
 5. Every birth, adoption and path names people who are on the chart, and nobody is their own ancestor.
 6. An edit changes only what it was asked to.
-7. My work is never lost silently: a chart reopens as I left it, and a file that's damaged, or that someone else has changed, is never overwritten.
+7. My work is never lost silently: a chart reopens as I left it, and a file that's damaged, or that someone else has changed, is never overwritten. The owner accepts the one race that README.md describes.
 
 ## Other rules
+- Heirs are collateral only. Living ancestors and descendants are listed apart, under the heirs.
+- A sibling whose second parent is unknown is half-blood. The explanation warns that a birth parent is missing from the chart, unless a full adoption makes that irrelevant.
+- A step-parent's full adoption cuts both birth parents, unless the remaining one adopts the child too.
+- A full adoption cuts no other adoption.
+- Of equally short paths, the direct line comes first, then whole blood, then half-blood. So a double cousin is half-blood only if every shortest path is.
+- An ancestor or descendant who is also a collateral goes by the nearest path. So a great-grandmother whose own parent adopted the deceased is an heir, as a sibling, and isn't in the direct line.
 - A degree only goes up and then down, so two people aren't related just by having a child together.
 - Half-blood relatives rank with whole-blood ones of the same degree. The mark doesn't change who is an heir.
 - Adoptive parents count toward whole blood, and birth parents who are cut off don't.
