@@ -1,5 +1,11 @@
 // Charts for the other tests to use.
 import ./chart { Adoption, Chart, Name, Person, PersonId }
+import ./chart_file
+
+const example: [u8] = embed "../examples/martin.json"
+
+// The 18 people of README.md's example.
+pub fn martin_family() -> Chart { chart_file.decode(example) }
 
 pub fn named(family: Chart, name: Str) -> PersonId {
   family.people.ids().first_where(id => family.name_of(id) == name) else panic("no {name}")

@@ -1,6 +1,6 @@
 import ./chart_file
 import ./chart { Chart, Name }
-import ./families { Link, Who, family_of, named, tangle }
+import ./families { Link, Who, family_of, martin_family, named, tangle }
 import ./kinship { Path }
 import ./screens { down, end }
 
@@ -283,10 +283,8 @@ test "any keys on any screen leave a chart that can be saved and read back" (
   expect chart_file.encode(chart_file.decode(saved)) == saved
 }
 
-const example: [u8] = embed "../examples/martin.json"
-
 test "the example in README.md" {
-  var screen = screens.open(chart_file.decode(example))
+  var screen = screens.open(martin_family())
   text = screen.press("/cla\r\r")
   expect text.contains("2 heirs at degree 3") and text.contains("★ Inès Garnier")
   expect text.contains("★ Émile Martin        half-blood") and text.contains("Denis Faure (cut)")
