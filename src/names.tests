@@ -1,21 +1,28 @@
 // Types generated names into the editor, each in one of the many ways that it can be written.
 import ./chart { Chart, Name, Person }
-import ./screens { escape }
+import ./chart_file
+import ./screens { Screen, down, escape, up }
 
-// Each row is one word. The rows are few and alike, so that generated names often resemble each
-// other.
-const spellings: List<List<Str>> = [
-  ["Ana", "ANA", "An\u{ad}a"],
-  ["Anabel", "anabel", "Anabel\u{200b}"],
-  ["López", "LÓPEZ", "Lo\u{301}pez"],
-  ["Lopez", "LOPEZ", "\u{200e}Lopez"],
-  ["Strauß", "STRAUSS", "STRAUẞ"],
-  ["Νίκος", "ΝΊΚΟΣ", "νίκος"],
+// Each row is one word: its bare letters and digits, and then three ways to write it. The rows are
+// few and similar, so that generated names often resemble each other.
+const spellings: List<(Str, List<Str>)> = [
+  ("ana", ["Ana", "ANA", "An\u{ad}a"]),
+  ("bel", ["Bel", "bel", "BEL"]),
+  ("anabel", ["Anabel", "anabel", "Anabel\u{200b}"]),
+  ("anabel", ["Ana-Bel", "ana-bel", "ANA-BEL"]),
+  ("lopez", ["López", "LÓPEZ", "Lo\u{301}pez"]),
+  ("lopez", ["Lopez", "LOPEZ", "\u{200e}Lopez"]),
+  ("lopez2", ["Lopez2", "LOPEZ2", "lopez2"]),
+  ("strauss", ["Strauß", "STRAUSS", "STRAUẞ"]),
+  ("nikos", ["Νίκος", "ΝΊΚΟΣ", "νίκος"]),
+  ("nikos", ["Νικος.", "ΝΙΚΟΣ.", "νικος."]),
+  ("darc", ["d'Arc", "D'ARC", "d'arc"]),
+  ("darc", ["d’Arc", "D’ARC", "d’arc"]),
 ]
 
 const gaps: List<Str> = [" ", "  ", "\u{a0}", "\u{3000}", " \u{200b} "]
 
-type Word = Int where 0 <= it < 6
+type Word = Int where 0 <= it < 12
 type Spelling = Int where 0 <= it < 3
 type Gap = Int where 0 <= it < 5
 
@@ -24,13 +31,16 @@ data Words { first: Word, second: Word?, third: Word? }
 
 fn Words.list(self) -> List<Word> { [some(@first), @second, @third].filter_map(word => word) }
 
+// Two names are alike if these are equal.
+fn Words.letters(self) -> Text { @list().map(word => spellings[word].0).join("") }
+
 type Writing = [(Spelling, Gap); 3]
 
 fn written(name: Words, writing: Writing) -> Text {
   var text = ""
   for at, word in name.list() {
     (spelling, gap) = writing[at]
-    text.add("{spellings[word][spelling]}{gaps[gap]}")
+    text.add("{spellings[word].1[spelling]}{gaps[gap]}")
   }
 
   text
@@ -47,22 +57,108 @@ fn chart_of(people: [(Words, Writing)]) -> Chart {
   family
 }
 
-// Types the name as Kid's parent or child, and returns the position of whoever was linked.
-fn linked_by(people: [(Words, Writing)], typed: Str) -> Int {
-  var screen = screens.open(chart_of(people))
-  _ = screen.press("/kid\r{each("b", "c", "s", "f")}{typed}\r{escape}")
-  family = screen.app.sheet.family
-  kid = family.people.id_at(people.size)
-  [linked] = (family.parents_of(kid) + family.children_of(kid)) else panic("it made one link")
-  family.people.position_of(linked)
+// Gives one of the people a name that's like this one, and in some runs another the same name.
+fn with_lookalike(people: [(Words, Writing)], name: Words) -> List<(Words, Writing)> {
+  lookalike = Words {
+    first: twin_of(name.first),
+    second: name.second.map(word => twin_of(word)),
+    third: name.third,
+  }
+
+  var all = copy people
+  all[1].0 = lookalike
+  if each(true, false) { all[3].0 = name }
+  all
 }
 
-test "someone's whole name links a person of that name, however either is written" (
-  people: [(Words, Writing); 6],
+fn twin_of(word: Word) -> Word {
+  Word(spellings.find_last_where(row => row.0 == spellings[word].0) else panic("it has a row"))
+}
+
+// Asks for a child of Kid's, a birth parent, an adopter or the other parent of a new child. Then
+// types the name, and leaves Enter to the caller.
+fn ask(people: [(Words, Writing)], typed: Str) -> Screen {
+  var screen = screens.open(chart_of(people))
+  _ = screen.press("/kid\r{each("b", "c", "s", "f", "cTot\r")}{typed}")
+  screen
+}
+
+// Presses the keys, and returns the position of whoever they link. A new person has none.
+fn linked_by(edit screen: Screen, keys: Str) -> Int? {
+  before = copy screen.app.sheet.family
+  _ = screen.press("{keys}{escape}")
+  family = screen.app.sheet.family
+  linked = family.people.ids().filter(person => {
+    (family.has_recorded_parents(person) or family.has_recorded_children(person))
+      and family.name_of(person) is not ("Kid" | "Tot")
+  })
+
+  [person] = linked else panic("it linked one person")
+  is_new = not before.people.has(person)
+  expect family.people.size() == before.people.size() + if is_new { 1 } else { 0 }
+  if is_new { none } else { family.people.position_of(person) }
+}
+
+// Checks that the people listed from `start` on are those of the same name, then those whose name
+// is only alike, and then nobody who is either. Returns the position of the first.
+fn first_listed(screen: Screen, start: Int, people: [(Words, Writing)], name: Words) -> Int {
+  listed = screen.app.choices[start..].map(choice => {
+    :existing(person) = choice else panic("only the first row is a new person")
+    screen.app.sheet.family.people.position_of(person)
+  })
+
+  distances = people.map(((other, _)) => {
+    if other.list() == name.list() { 0 } else if other.letters() == name.letters() { 1 } else { 2 }
+  })
+
+  shown = listed.map(at => distances.get(at) else 2)
+  expect shown.is_sorted() and Set.of(listed).size == listed.size
+  expect shown.count(distance => distance < 2) == distances.count(distance => distance < 2)
+  listed[0]
+}
+
+test "a name that's like someone's links or adds nobody until an arrow has chosen" (
+  others: [(Words, Writing); 6],
+  name: Words,
   writing: Writing,
 ) {
-  name = people[3].0
-  expect people.get(linked_by(people, written(name, writing)))?.0.list() == name.list()
+  people = with_lookalike(others, name)
+  var screen = ask(people, written(name, writing))
+  before = chart_file.encode(screen.app.sheet.family)
+  _ = screen.press("\r\r")
+  expect chart_file.encode(screen.app.sheet.family) == before
+
+  first = first_listed(screen, 1, people, name)
+  (arrow, expected) = each<(Str, Int?)>((down, first), (up, none))
+  expect linked_by(edit screen, "{arrow}\r") == expected
+}
+
+// `retype` changes the text, and changes it back.
+type Step = up | down | retype | left | home | tab | page_down
+
+table keys_of(step: Step) -> Str {
+  :up        => up
+  :down      => down
+  :retype    => "x\x7f"
+  :left      => "\x1b[D"
+  :home      => "\x1b[H"
+  :tab       => "\t"
+  :page_down => "\x1b[6~"
+}
+
+test "Enter takes a namesake only if an arrow came after the last change to the text" (
+  steps: [Step; 5],
+) {
+  name = Words { first: 4, second: none, third: none }
+  var screen = ask([(name, [(0, 0); 3])], "Lopez"), has_chosen = false
+  for step in steps {
+    _ = screen.press(keys_of(step))
+    if step is :up | :down | :retype { has_chosen = step is not :retype }
+  }
+
+  before = screen.app.revision
+  _ = screen.press("\r")
+  expect (screen.app.revision > before) == has_chosen
 }
 
 test "any other name links a new person" (
@@ -70,8 +166,22 @@ test "any other name links a new person" (
   name: Words,
   writing: Writing,
 ) {
-  others = people.filter(person => person.0.list() != name.list())
-  expect linked_by(others, written(name, writing)) == others.size + 1
+  others = people.filter(person => person.0.letters() != name.letters())
+  var screen = ask(others, written(name, writing))
+  expect linked_by(edit screen, "\r") is none
+}
+
+test "the jump lists alike names first, and Enter goes to the first of them" (
+  others: [(Words, Writing); 6],
+  name: Words,
+  writing: Writing,
+) {
+  people = with_lookalike(others, name)
+  var screen = screens.open(chart_of(people))
+  _ = screen.press("/{written(name, writing)}")
+  first = first_listed(screen, 0, people, name)
+  _ = screen.press("\r")
+  expect screen.app.selected() == screen.app.sheet.family.people.id_at(first)
 }
 
 test "someone's whole name jumps to a person of that name, whoever else is on the chart" (
