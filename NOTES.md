@@ -1,7 +1,6 @@
 # Notes
 
 ## Open questions about the spec
-- **Should a namesake have to be confirmed?** When choosing a parent or a child, Enter after someone's whole name links that person, or the first of several. So a newborn Jean Martin is taken for his cousin of that name, unless "New person" is chosen. And a name that differs in an accent or an apostrophe (Emile and Émile, d'Arc and d’Arc) is a new person. Either slip can change the heirs. The alternative is to make the user choose with the arrows.
 - **Should a chart that can't be saved go to a second file?** It's only printed at the end, so it's lost if the terminal is closed, and a long one may not fit in the scrollback. Once the file has been changed, moved or deleted, nothing more is saved unless it's put back, and `q` doesn't ask first. A rescue file would need leave to write beside the chart.
 
 ## Rules that must always hold
@@ -12,6 +11,7 @@
 5. Every birth, adoption and path names people who are on the chart, and nobody is their own ancestor.
 6. An edit changes only what it was asked to.
 7. My work is never lost silently: a chart reopens as I left it, and a file that's damaged, or that someone else has changed, is never overwritten. The owner accepts the one race that README.md describes.
+8. When a name that I type is like someone's, nobody is linked or added as a child, a parent or an adopter until I've chosen.
 
 ## Other rules
 - Heirs are collateral only. Living ancestors and descendants are listed apart, under the heirs.
@@ -26,8 +26,9 @@
 - A child has at most two birth parents, and any number of adoptive ones. Recording the other kind of adoption by the same parent converts it.
 - A birth that's cut still counts when a link is refused for making someone their own ancestor.
 - New people are living. Names needn't be unique, and people are listed alphabetically.
-- A search lists anyone whose whole name was typed before its other matches.
-- When choosing a parent or a child, what's typed is a new person, unless it's someone's whole name or a match is chosen with the arrows. Case, spacing and invisible characters make no difference to a name, but accents and punctuation do, as does the dot on a Turkish İ.
+- Two names are the *same* if they differ only in case, spacing or invisible characters. They're *alike* if they have the same letters and digits in the same order, ignoring case and accents. Any mark that takes no room of its own counts as an accent, and the Turkish ı and İ count as i. Names with no letters or digits, such as "?", are all alike.
+- A search lists those of the same name first, then those whose name is alike, and then its other matches. The jump starts on the first.
+- When choosing a child, a parent or an adopter, a name that's like anyone's starts with no row chosen. The first ↓ chooses the first such person, the first ↑ chooses "New person", and a click chooses its row. Changing the text forgets the choice. Any other name is a new person unless a match is chosen.
 - A name that's too long for its row on the chart is shortened, and its marks are kept.
 - The picked person is dropped if they're marked as living or deleted, and isn't saved.
 - An empty file is a new chart, and a missing one isn't created until the first edit.

@@ -37,10 +37,11 @@ pub type App {
   pub row: Size = 0,
   pub notice: Notice? = none,
   pub readonly dialog: Dialog? = none,
-  // The dialog's text, the people that it matches, and the highlighted row of the dialog's list.
+  // The dialog's text, and the people that it matches.
   pub typed: Text = "",
   pub readonly choices: List<Choice> = [],
-  pub highlighted: Size = 0,
+  // The chosen row of the dialog's list. A name that's like someone's starts with none.
+  pub highlighted: Size? = 0,
 }
   // A save is skipped if the revision is the same, so no edit may go uncounted.
   claim every method {
@@ -96,6 +97,14 @@ pub fn App.close(edit self) {
 
 // Lists the choices for the text that has been typed.
 pub fn App.search(edit self, purpose: Purpose) {
+  // No row starts out chosen for a name that's like that of anyone on the chart.
+  claim if purpose is not :jump and @typed_name() is some(name) {
+    @highlighted is none or every person: PersonId {
+      not (@sheet.family.people.has(person)
+        and directory.is_alike(name, @sheet.family.name_of(person)))
+    }
+  }
+
   @highlighted = 0
   if purpose is :jump {
     @choices = @sheet.directory.matches(@typed).map(person => Choice.existing(person))
@@ -109,19 +118,17 @@ pub fn App.search(edit self, purpose: Purpose) {
     return
   }
 
-  // A new "Jean" is part of the name "Jeanne", so only a whole name is taken to mean someone here.
+  // A name can't settle whether someone on the chart is meant, or a new person.
+  if @sheet.directory.has_namesake(name) { @highlighted = none }
   matches = @sheet.directory.matches(name)
-  if matches.first() is some(best)
-      and directory.key_of(@sheet.family.name_of(best)) == directory.key_of(name) {
-    @highlighted = 1
-  }
-
   @choices = [Choice.new_person(name)] + matches.map(person => Choice.existing(person))
 }
 
 // Acts on the highlighted choice, if there is one. A refusal changes nothing on the chart.
 pub fn App.choose(edit self, purpose: Purpose) {
-  choice = @choices.get(@highlighted) else return
+  claim if old @highlighted is none { identical(self, old self) }
+
+  choice = @choices.get(@highlighted else return) else return
   @close()
   var family = copy @sheet.family
   chosen = match choice {
@@ -203,7 +210,7 @@ pub fn App.links_of(self, child: PersonId) -> List<(Descent, PersonId)> {
 
 // Removes the highlighted one of `links_of`, if there is one.
 pub fn App.unlink(edit self, child: PersonId) {
-  (descent, parent) = @links_of(child).get(@highlighted) else return
+  (descent, parent) = @links_of(child).get(@highlighted else return) else return
   var family = copy @sheet.family
   match descent {
     :birth | :cut_birth => family.remove_birth(child, parent)

@@ -44,6 +44,11 @@ fn Model.name_of(self, who: Int) -> Text {
   if @people.get(who) is some(person) { person.name } else { "P{who}" }
 }
 
+// The keys that choose this person in a dialog. Someone who is on the chart takes an arrow.
+fn Model.keys_for(self, who: Int) -> Text {
+  "{@name_of(who)}{if @people.has(who) { down } else { "" }}\r"
+}
+
 fn Model.add_if_new(edit self, who: Int) {
   if not @people.has(who) {
     @people[who] = Person { name: Name("P{who}"), is_living: true }
@@ -121,30 +126,34 @@ fn Model.apply(edit self, action: Action) -> Text {
       "\r"
     }
     :birth_parent(_, parent) => {
+      chosen = @keys_for(parent)
       @add_birth(who, parent)
-      "b{@name_of(parent)}\r"
+      "b{chosen}"
     }
     :child(_, child, second_parent) => {
       is_first_parent = @birth_parents(child).is_empty() and not @descends(who, child)
+      chosen = @keys_for(child)
       @add_birth(child, who)
       answer: Text = if not is_first_parent {
         ""
       } else if second_parent is some(second) {
+        other = @keys_for(second)
         @add_birth(child, second)
-        "{@name_of(second)}\r"
+        other
       } else {
         escape
       }
 
-      "c{@name_of(child)}\r{answer}"
+      "c{chosen}{answer}"
     }
     :adopt(_, parent, kind) => {
+      chosen = @keys_for(parent)
       if not @descends(parent, who) {
         @add_if_new(parent)
         @adoptions[(who, parent)] = kind
       }
 
-      "{if kind is :simple { "s" } else { "f" }}{@name_of(parent)}\r"
+      "{if kind is :simple { "s" } else { "f" }}{chosen}"
     }
     :unlink(_, nth) => {
       has_links = (@births.keys() + @adoptions.keys()).any(pair => pair.0 == who)

@@ -1,12 +1,14 @@
 // The dialogs, and their keys.
 import extra/term_ui as ui
 import extra/tui { Run, Style }
-import ./app { App, Purpose }
+import ./app { App, Choice, Purpose }
 import ./chart { Adoption, Chart, PersonId }
 import ./widgets { hint_line, muted }
 import ./wording
 
 const width: ui.Length = :fixed(72)
+const list_height: ui.Length = :fixed(8)
+const warning = Style { color: :yellow, bold: true }
 
 const help = """
   ↑ ↓    select a person        /    jump to a name
@@ -67,7 +69,7 @@ fn unlink_dialog(edit app: App, child: PersonId) {
     app.highlighted = ui.list(
       "links",
       links.size,
-      app.highlighted,
+      app.highlighted else 0,
       height: :fixed(links.size),
       at => {
         (descent, parent) = links[at]
@@ -99,27 +101,47 @@ fn chooser(edit app: App, purpose: Purpose) {
     if purpose is :adopter_of(_, kind) { ui.text(adoption_effect(kind)) }
     is_entered = ui.text_input("name", edit app.typed, placeholder: "Type part of a name")
     if ui.has_changed("typed", app.typed) { app.search(purpose) }
-    ui.separator()
     choices = app.choices
-    app.highlighted = ui.list(
-      "choices",
-      choices.size,
-      app.highlighted,
-      takes_focus: false,
-      height: :fixed(8),
-      at => {
-        match choices[at] {
-          :existing(person) => person_line(sheet.family, person)
-          :new_person(name) => ui.label("+ New person: {name}", style: Style { color: :green })
-        }
-      },
-    )
+    if app.highlighted is some(row) {
+      ui.separator()
+      app.highlighted = ui.list(
+        "choices",
+        choices.size,
+        row,
+        takes_focus: false,
+        height: list_height,
+        at => choice_line(sheet.family, choices[at]),
+      )
+    } else {
+      app.highlighted = first_choice(sheet.family, choices)
+    }
 
     leaving = if purpose is :second_parent(_, _) { "leave unknown" } else { "cancel" }
     hint_line([("↑↓", "move"), ("Enter", "choose"), ("Esc", leaving)])
     if is_entered { app.choose(purpose) }
     if ui.is_pressed(:escape) { app.close() }
   })
+}
+
+// Shows the new person and then their namesakes, with no row chosen. Returns the row once one is.
+fn first_choice(family: Chart, choices: [Choice]) -> Size? {
+  var chosen: Size? = none
+  ui.text("Someone on the chart has such a name. Choose with the arrows.", style: warning)
+  ui.scroll_list("unchosen", choices.size, takes_focus: false, height: list_height, at => {
+    choice_line(family, choices[at])
+    if ui.is_clicked() { chosen = at }
+  })
+
+  if ui.is_pressed(:up) { chosen = 0 }
+  if ui.is_pressed(:down) { chosen = 1 }
+  chosen
+}
+
+fn choice_line(family: Chart, choice: Choice) {
+  match choice {
+    :existing(person) => person_line(family, person)
+    :new_person(name) => ui.label("+ New person: {name}", style: Style { color: :green })
+  }
 }
 
 fn question(family: Chart, purpose: Purpose) -> Text {

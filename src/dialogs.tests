@@ -73,7 +73,7 @@ test "a family is entered from nothing, and its heirs are named" {
   expect screen.press("bSophie\r").contains("Luc: Born to Paul and Sophie.")
   expect screen.press("sEve\r").contains("Eve adopts Luc. Birth ties are kept.")
   expect screen.press("").contains("2 heirs at degree 2")
-  expect screen.press("feve\r").contains("Birth ties are cut by a full adoption.")
+  expect screen.press("feve{down}\r").contains("Birth ties are cut by a full adoption.")
   expect screen.press("").contains("1 heir at degree 2")
 }
 
@@ -88,13 +88,13 @@ test "a father's whole name means him, in capitals or with other spaces, so his 
   var screen = screens.open(family_of("Ann†; Bo"))
   _ = screen.press("bJohann Strauß\r")
   name = each("Johann STRAUSS", "Johann  Strauß", "Johann\u{a0}Strauß", "Johann Strauß\u{200b}")
-  expect screen.press("/bo\rb{name}\r").contains("3 people")
+  expect screen.press("/bo\rb{name}{down}\r").contains("3 people")
   expect screen.press("/ann\r\r").contains("★ Bo")
 }
 
 test "a namesake can be added by choosing the new person" {
   var screen = screens.open(family_of("Paul"))
-  expect screen.press("bPaul\r").contains("nobody can be their own ancestor")
+  expect screen.press("bPaul{down}\r").contains("nobody can be their own ancestor")
   expect screen.press("bPaul{up}\r").contains("2 people")
 }
 
@@ -102,7 +102,8 @@ test "a refused link adds nobody, and asks nothing more" {
   var screen = screens.open(family_of("Bo born Ann Cy; Di born Ann"))
   text = screen.press("/bo\rbEve\r")
   expect text.contains("at most two birth parents") and text.contains("4 people")
-  expect screen.press("/ann\rcDi\r").contains("already on the chart") and screen.app.dialog is none
+  expect screen.press("/ann\rcDi{down}\r").contains("already on the chart")
+    and screen.app.dialog is none
 }
 
 test "u removes one link, and a birth that was cut counts again" {

@@ -1,6 +1,7 @@
 // Types names that are like someone's into the example chart.
+import extra/term_ui as ui
 import ./chart_file
-import ./families { martin_family, named, names }
+import ./families { family_of, martin_family, named, names }
 import ./screens { Screen, down, escape, up }
 
 const asking = "Someone on the chart has such a name. Choose with the arrows."
@@ -63,4 +64,15 @@ test "part of a name is a new child at once, but the other parent's whole name h
   _ = screen.press("nadia haddad")
   expect_to_be_asked(edit screen)
   expect screen.press("{down}\r").contains("Jean: Born to Marc Martin and Nadia Haddad.")
+}
+
+test "no row is drawn as chosen until an arrow or a click chooses one" {
+  var screen = screens.open(family_of("Ann; Bo; Bob"))
+  lines = screen.press("bbo").lines()
+  expect not ui.highlighted_text(screen.frame()).contains("Bo")
+  row = lines.find_where(line => line.contains("│ Bob")) else panic("Bob isn't listed")
+  click = "\x1b[<0;20;{row + 1}M\x1b[<0;20;{row + 1}m"
+  (keys, chosen) = each<(Str, Str)>((up, "+ New person: bo"), (down, "Bo"), (click, "Bob"))
+  expect not screen.press(keys).contains(asking)
+  expect ui.highlighted_text(screen.frame()).trim() == chosen
 }

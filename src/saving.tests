@@ -7,6 +7,7 @@ import server/scenarios {
 import ./chart_file
 import ./families { family_of }
 import ./main
+import ./screens { down }
 
 fn screen_of(editor: HostProcess) -> Text {
   var pane = tui.Pane.new(80, 24, 0)
@@ -39,10 +40,10 @@ test "each kind of edit is in the file by the time it's shown, and survives a po
       ("l", "as deceased", "Anne†"),
       ("bMum\r", "Born to Mum", "Anne† born Mum"),
       ("sEve\r", "are kept", "Anne† born Mum; Anne simple Eve"),
-      ("fEve\r", "are cut", "Anne† born Mum; Anne full Eve"),
+      ("fEve{down}\r", "are cut", "Anne† born Mum; Anne full Eve"),
       ("u\r", "Unlinked", "Anne†; Mum; Anne full Eve"),
       ("cBo\r", "Other birth parent", "Anne†; Mum; Anne full Eve; Bo born Anne"),
-      ("Mum\r", "Bo: Born to Anne and Mum", "Anne†; Mum; Anne full Eve; Bo born Anne Mum"),
+      ("Mum{down}\r", "Bo: Born to Anne and Mum", "Anne†; Mum; Anne full Eve; Bo born Anne Mum"),
       ("/bo\rdy", "Deleted Bo", "Anne†; Mum; Anne full Eve"),
     ]
 

@@ -12,6 +12,7 @@ pub type Sheet {
   pub readonly directory: Directory,
   pub readonly succession: Succession?,
 }
+  claim @directory.covers(@family)
   // The degrees and heirs are never left over from an earlier chart, or from a living person.
   claim if @succession is some(found) {
     found.is_right_for(@family) and is_deceased(@family, found.deceased)
