@@ -2,10 +2,11 @@
 import sim
 import extra/tui
 import server/scenarios {
-  HostProcess, becomes_true, power_loss, read_file, set_disk_fault, start_command, wait, write_file,
+  HostProcess, becomes_true, power_loss, read_file, remove_file, set_disk_fault, start_command, wait, write_file,
 }
+import ./chart { Name, Person }
 import ./chart_file
-import ./families { family_of }
+import ./families { family_of, martin_family }
 import ./main
 import ./screens { down }
 
@@ -124,5 +125,62 @@ test "of two editors that save at once, one keeps its edit and the other is told
     expect is_saved("Ann") or is_saved("Bo")
     expect screen_of(first).contains("Not saved") == is_saved("Bo")
     expect screen_of(second).contains("Not saved") == is_saved("Ann")
+  })
+}
+
+// The example chart as it's saved, with these people added.
+fn martins_with(added: [Str]) -> Text {
+  var family = martin_family()
+  for name in added { _ = family.add(Person { name: Name(name) }) }
+  chart_file.encode(family)
+}
+
+// Opens the example chart, moves its file to moved.json, and adds someone.
+fn add_after_move(name: Str) -> HostProcess {
+  write_file("family.json", martins_with([]))
+  editor = start_editor()
+  write_file("moved.json", martins_with([]))
+  remove_file("family.json")
+  press(editor, "a{name}\r", "Not saved")
+  editor
+}
+
+fn has_printed_chart(editor: HostProcess) -> Bool { editor.stdout().contains(`"people"`) }
+
+fn last_words(editor: HostProcess) -> Text { editor.stderr().lines().last() else "" }
+
+test "a chart whose file was moved is kept when the terminal closes, and again at q"
+    with scenarios {
+  scenarios.run(main.main, autostart: false, () => {
+    first = add_after_move("Zoé Petit")
+    first.signal(:hup)
+    expect first.wait_for_exit(1s) is not none
+    expect read_file("kinship-unsaved-1.json") == martins_with(["Zoé Petit"])
+    expect read_file("moved.json") == martins_with([]) and read_file("family.json") is none
+
+    second = add_after_move("Yves Petit")
+    expect screen_of(second).contains("Quitting will keep a copy")
+    second.type_text("q")
+    expect second.wait_for_exit(1s) == 1 and not has_printed_chart(second)
+    expect read_file("kinship-unsaved-2.json") == martins_with(["Yves Petit"])
+    expect read_file("kinship-unsaved-1.json") == martins_with(["Zoé Petit"])
+    expect last_words(second)
+      == "kinship: the chart isn't saved, so a copy is in kinship-unsaved-2.json: "
+        + "another program has changed the file"
+
+    press(start_command("kinship-unsaved-1.json", has_terminal: true), "", "19 people")
+  })
+}
+
+test "a file that's put back gets the edit, and a full disk has the chart printed" with scenarios {
+  scenarios.run(main.main, autostart: false, () => {
+    editor = add_after_move("Zoé Petit")
+    is_put_back = each(true, false)
+    if is_put_back { write_file("family.json", martins_with([])) } else { set_disk_fault(:full) }
+    editor.type_text("q")
+    expect editor.wait_for_exit(1s) == if is_put_back { 0 } else { 1 }
+    expect (read_file("family.json") == martins_with(["Zoé Petit"])) == is_put_back
+    expect editor.stdout().contains(`"name": "Zoé Petit"`) == not is_put_back
+    expect read_file("kinship-unsaved-1.json") is none
   })
 }

@@ -14,8 +14,7 @@ fn wait_for(terminal: net.Conn, edit screen: tui.Pane, text: Str) {
   }
 }
 
-// Opens family.json, types each step's keys and waits for its text, and then quits.
-fn run_editor(steps: [(Str, Str)]) {
+fn start_editor() -> exec.Child {
   program = settings.program("PROGRAM") else panic("PROGRAM isn't set")
   options = exec.Start {
     input: :terminal,
@@ -26,6 +25,12 @@ fn run_editor(steps: [(Str, Str)]) {
   }
 
   :started(child) = exec.start("{program} family.json", options) else panic("it didn't start")
+  child
+}
+
+// Opens family.json, types each step's keys and waits for its text, and then quits.
+fn run_editor(steps: [(Str, Str)]) {
+  child = start_editor()
   terminal = Exec.stream(child, :input) else panic("it has no terminal")
   var screen = tui.Pane.new(80, 24, 0)
   wait_for(terminal, edit screen, "Family chart")
@@ -39,6 +44,19 @@ fn run_editor(steps: [(Str, Str)]) {
   // Read to the end, since it can't end while the terminal's buffer is full.
   while tasks.limit_waits(30s, () => terminal.next()) is not none {}
   if not exec.wait_for_end(child) is :exited(0) { panic("it didn't end cleanly") }
+}
+
+// Moves family.json while it's open, adds someone, and closes the terminal.
+fn close_terminal_with_unsaved_edit() {
+  child = start_editor()
+  terminal = Exec.stream(child, :input) else panic("it has no terminal")
+  var screen = tui.Pane.new(80, 24, 0)
+  wait_for(terminal, edit screen, "Family chart")
+  io.rename("family.json", "moved.json")
+  terminal.add("aZoé Petit\r".bytes)
+  wait_for(terminal, edit screen, "Not saved")
+  Net.close(terminal)
+  if not exec.wait_for_end(child) is :killed(1) { panic("it didn't end by SIGHUP") }
 }
 
 // 20,000 people in 50 generations, so intermarried that nearly all are related, and listed
@@ -67,4 +85,8 @@ fn main() {
 
   io.save("family.json", village())
   run_editor([("/p0\r\r", "1 heir at degree 2"), ("l", "at degree 4")])
+
+  close_terminal_with_unsaved_edit()
+  io.rename("kinship-unsaved-1.json", "family.json")
+  run_editor([("", "20,001 people")])
 }
