@@ -64,6 +64,9 @@ fn save_or_print(path: Path, edit state: State) -> Bool {
 }
 
 fn main() -> u8 {
+  // A print is lost with the terminal, so it's only for a chart that no new file could take.
+  claim before Console.print(_) { io.save_new called }
+
   options = cli.read<Options>("kinship") catch e { return cli.report(e) }
   path = options.file.path()
   (opened, family) = storage.open(path) catch e {

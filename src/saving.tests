@@ -2,7 +2,8 @@
 import sim
 import extra/tui
 import server/scenarios {
-  HostProcess, becomes_true, power_loss, read_file, remove_file, set_disk_fault, start_command, wait, write_file,
+  HostProcess, becomes_true, main_host, power_loss, read_file, remove_file, set_disk_fault,
+  start_command, wait, write_file,
 }
 import ./chart { Name, Person }
 import ./chart_file
@@ -182,5 +183,103 @@ test "a file that's put back gets the edit, and a full disk has the chart printe
     expect (read_file("family.json") == martins_with(["Zoé Petit"])) == is_put_back
     expect editor.stdout().contains(`"name": "Zoé Petit"`) == not is_put_back
     expect read_file("kinship-unsaved-1.json") is none
+  })
+}
+
+type Ending = q | ctrl_c | end_of_input | term | hangup | int | quit
+
+// Returns the exit code that it gives an editor whose edits are saved.
+fn end_by(editor: HostProcess, ending: Ending) -> Int {
+  match ending {
+    :q => editor.type_text("q")
+    :ctrl_c => editor.type_text("\x03")
+    :end_of_input => editor.close_input()
+    :term => editor.signal(:term)
+    :hangup => editor.signal(:hup)
+    :int => editor.signal(:int)
+    :quit => editor.signal(:quit)
+  }
+
+  match ending {
+    :q => 0
+    :ctrl_c | :end_of_input | :int => 130
+    :term => 143
+    :hangup => 129
+    :quit => 131
+  }
+}
+
+type Trouble = no_trouble | moved | changed | denied
+
+fn rescue_file(number: Int) -> Text? { read_file("kinship-unsaved-{number}.json") }
+
+test "however the editor ends, the edits are in the chart's file or the first free rescue file" (
+  ending: Ending,
+  trouble: Trouble,
+  is_taken: [Bool; 3],
+) with scenarios {
+  scenarios.run(main.main, autostart: false, () => {
+    // An empty file takes its name as much as any other does.
+    var expected: List<Text?> = [none, none, none, none, none]
+    for at in 0..3 {
+      earlier = "x".repeat(at)
+      if not is_taken[at] { continue }
+      write_file("kinship-unsaved-{at + 1}.json", earlier)
+      expected[at] = earlier
+    }
+
+    editor = start_editor()
+    press(editor, "aAnn\r", "Added Ann")
+    match trouble {
+      :no_trouble => {}
+      :moved => remove_file("family.json")
+      :changed => write_file("family.json", "shopping list")
+      :denied => main_host().edit_disk(disk => disk.denied.push("family.json"))
+    }
+
+    press(editor, "bBo\r", "Born to Bo")
+    expect screen_of(editor).contains("Quitting will keep a copy") == (trouble is not :no_trouble)
+    usual_code = end_by(editor, ending)
+    code = editor.wait_for_exit(1s)
+    if trouble is :no_trouble {
+      expect is_saved("Ann born Bo") and code == usual_code
+    } else {
+      free = is_taken.find(false) else 3
+      expected[free] = chart_file.encode(family_of("Ann born Bo"))
+      expect last_words(editor).contains("kinship-unsaved-{free + 1}.json")
+      expect code == if ending is :q | :ctrl_c | :end_of_input { 1 } else { usual_code }
+    }
+
+    expect List.filled_by(5, at => rescue_file(at + 1)) == expected
+    expect not has_printed_chart(editor)
+  })
+}
+
+test "a further signal doesn't cut the rescue short" (ending: Ending) with scenarios {
+  scenarios.run(main.main, autostart: false, () => {
+    editor = add_after_move("Zoé")
+    set_disk_fault(:slow(500ms))
+    _ = end_by(editor, ending)
+    wait(300ms)
+    editor.signal(each(:int, :term, :hup, :quit))
+    expect editor.wait_for_exit(5s) is not none and rescue_file(1) == martins_with(["Zoé"])
+  })
+}
+
+test "two editors that end at once each keep their own rescue file" with scenarios {
+  scenarios.run(main.main, autostart: false, () => {
+    (first, second) = (add_after_move("Ann"), add_after_move("Bo"))
+    simulate(only: [], () => {
+      // Each step of a rescue may be resumed late, and all of them have to fit in the wait below.
+      sim.set_max_delay(50ms)
+      first.signal(:hup)
+      second.signal(:hup)
+      wait(5s)
+    })
+
+    for (editor, name) in [(first, "Ann"), (second, "Bo")] {
+      number = if last_words(editor).contains("kinship-unsaved-1.json") { 1 } else { 2 }
+      expect rescue_file(number) == martins_with([name])
+    }
   })
 }
