@@ -1,8 +1,5 @@
 # Notes
 
-## Open questions about the spec
-- **Should a chart that can't be saved go to a second file?** It's only printed at the end, so it's lost if the terminal is closed, and a long one may not fit in the scrollback. Once the file has been changed, moved or deleted, nothing more is saved unless it's put back, and `q` doesn't ask first. A rescue file would need leave to write beside the chart.
-
 ## Rules that must always hold
 1. The degree between two people is the number of generations up to their nearest common ancestor and down again, and it's the same in both directions.
 2. No degree is ever counted through a birth family that a full adoption has cut. A simple adoption keeps both families.
@@ -12,6 +9,8 @@
 6. An edit changes only what it was asked to.
 7. My work is never lost silently: a chart reopens as I left it, and a file that's damaged, or that someone else has changed, is never overwritten. The owner accepts the one race that README.md describes.
 8. When a name that I type is like someone's, nobody is linked or added as a child, a parent or an adopter until I've chosen.
+9. However I end the program, short of killing it outright, my edits are in the chart's file or a whole rescue file, if either can be written.
+10. A rescue never overwrites a file.
 
 ## Other rules
 - Heirs are collateral only. Living ancestors and descendants are listed apart, under the heirs.
@@ -32,3 +31,5 @@
 - A name that's too long for its row on the chart is shortened, and its marks are kept.
 - The picked person is dropped if they're marked as living or deleted, and isn't saved.
 - An empty file is a new chart, and a missing one isn't created until the first edit.
+- At the end, the last try at the chart's own file waits at most 2 seconds, and a further signal doesn't stop it or the rescue.
+- A rescue file has the permissions of any new file, and not the chart's.

@@ -5,7 +5,9 @@ import cli
 import file_changes
 import io
 import screen_io { ScreenIo }
+import sockets
 import system
+import tasks
 import terminal
 import extra/term_ui as ui
 import extra/tui { Style }
@@ -22,10 +24,20 @@ Options is cli.Cli { file as "FILE" }
 // How long the program has to finish after a signal such as SIGTERM.
 const time_to_stop = 5s
 
+// The last save may have to wait for another editor's, and has to leave time for a rescue.
+const time_for_last_save = 2s
+
 const retry_interval = 2s
 
-// The file is only ever replaced by the call that first checks that nobody else has changed it.
-claim never uses files except [file_changes.snapshot, file_changes.Snapshot.replace_if_unchanged]
+const alarm = Style { color: :white, background: :red, bold: true }
+
+// The file is only ever replaced by the call that first checks that nobody else has changed it,
+// and a rescue is only written by the one that refuses a name that's taken.
+claim never uses files except [
+  file_changes.snapshot,
+  file_changes.Snapshot.replace_if_unchanged,
+  io.save_new,
+]
 
 type State { app: App, storage: Storage }
 
@@ -35,7 +47,8 @@ fn State.save(edit self, path: Path) { @storage.save(path, @app.sheet.family, @a
 fn autosave(path: Path, edit state: State) {
   if ui.has_changed("revision", "{state.app.revision}") { state.save(path) }
   if state.storage.problem is some(problem) {
-    ui.text("Not saved: {problem}", style: Style { color: :white, background: :red, bold: true })
+    ui.text("Not saved: {problem}", style: alarm)
+    ui.text("Quitting will keep a copy, in the folder where you started.", style: alarm)
     if ui.every("retry", retry_interval) { state.save(path) }
   }
 }
@@ -54,13 +67,37 @@ fn run_on_screen(path: Path, edit state: State) -> ui.Ending {
   ending
 }
 
-// The last chance for edits that aren't saved yet. Returns whether they reached the file.
-fn save_or_print(path: Path, edit state: State) -> Bool {
-  state.save(path)
-  problem = state.storage.problem else return true
-  Console.print(chart_file.encode(state.app.sheet.family))
-  Log.line("kinship: the chart isn't saved, so it's printed above: {system.unquoted_line(problem)}")
+// The last chance for edits that aren't saved yet. Returns whether they reached the chart's file.
+fn save_or_rescue(path: Path, edit state: State) -> Bool {
+  tasks.limit_waits(time_for_last_save, () => state.save(path))
+  problem = system.unquoted_line(state.storage.problem else return true)
+  contents = chart_file.encode(state.app.sheet.family)
+  name = storage.rescue(contents) catch e {
+    Console.print(contents)
+    Log.line("kinship: can't keep a copy: {e}")
+    Log.line("kinship: the chart isn't saved, so it's printed above: {problem}")
+    return false
+  }
+
+  Log.line(
+    "kinship: the chart isn't saved, so a copy is in {system.unquoted_line(name)}: {problem}"
+  )
   false
+}
+
+// Runs the editor to its end, and returns the exit code.
+fn edit_chart(path: Path, edit state: State) -> u8 {
+  ending = run_on_screen(path, edit state) catch e {
+    Log.line("kinship: can't use the terminal: {e}")
+    _ = save_or_rescue(path, edit state)
+    return 1
+  }
+
+  if not save_or_rescue(path, edit state) { return 1 }
+  match ending {
+    :quit => 0
+    :interrupted => 130  // as a shell reports Ctrl-C
+  }
 }
 
 fn main() -> u8 {
@@ -74,14 +111,7 @@ fn main() -> u8 {
   }
 
   var state = State { app: App.new(family), storage: opened }
-  ending = run_on_screen(path, edit state) catch e {
-    _ = save_or_print(path, edit state)
-    return io.report(1, "kinship: can't use the terminal: {e}")
-  }
 
-  if not save_or_print(path, edit state) { return 1 }
-  match ending {
-    :quit => 0
-    :interrupted => 130  // as a shell reports Ctrl-C
-  }
+  // The screen takes these signals while it's shown. After that, they mustn't stop the last save.
+  sockets.ignore_signals([:int, :term, :hup, :quit], () => edit_chart(path, edit state))
 }

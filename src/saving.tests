@@ -107,7 +107,8 @@ test "what another program wrote is never overwritten, by an edit, a retry or qu
     press(editor, "aCy\r", "Added Cy")
     editor.type_text("q")
     expect editor.wait_for_exit(1s) == 1 and read_file("family.json") == theirs
-    expect editor.stdout().contains(`"name": "Bo"`) and editor.stdout().contains(`"name": "Cy"`)
+    rescued = rescue_file(1) else ""
+    expect rescued.contains(`"name": "Bo"`) and rescued.contains(`"name": "Cy"`)
   })
 }
 

@@ -1,5 +1,6 @@
 // Keeps the file up to date with the chart, and never overwrites what this run hasn't seen.
 import file_changes { Snapshot }
+import io
 import ./chart { Chart }
 import ./chart_file
 
@@ -52,4 +53,21 @@ fn Storage.write(edit self, path: Path, bytes: [u8]) {
   @known.value.replace_if_unchanged(path, bytes)
   @known = written
   @attempted = none
+}
+
+// Saves a chart that its own file won't take to the first free rescue file in the working folder.
+// Returns that file's name.
+pub fn rescue(contents: Str) -> Text {
+  claim io.save_new called
+  claim if succeeds { io.save_new returned _ }
+
+  var number = 1
+  loop {
+    io.save_new("kinship-unsaved-{number}.json", contents) catch io.Error { reason: :exists, .. } {
+      number += 1
+      continue
+    }
+
+    return "kinship-unsaved-{number}.json"
+  }
 }

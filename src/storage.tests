@@ -41,3 +41,24 @@ test "whatever the disk does, the file is a whole chart, and a save that's repor
   Disk.restart(Sim.below(9))
   expect saved_count() == 2 or (saved_count() == 1 and storage.problem is not none)
 }
+
+test "whatever the disk does, a rescue file is whole, and one that's reported is there" {
+  _ = rescue("earlier")
+  var name: Text? = none
+  simulate(() => {
+    name = some(rescue("the chart")) catch _ { none }
+  })
+
+  Disk.restart(Sim.below(9))
+  expect Fs.files["kinship-unsaved-1.json"] == "earlier"
+  if Fs.files.get("kinship-unsaved-2.json") is some(contents) { expect contents == "the chart" }
+  if name is some(kept) { expect Fs.files[kept] == "the chart" }
+}
+
+test "a rescue passes over a name that a folder has, and leaves nothing on a full disk" {
+  Fs.folders["kinship-unsaved-1.json"] = true
+  expect rescue("the chart") == "kinship-unsaved-2.json"
+  Fs.free_bytes = 0
+  expect rescue("another") fails io.Error { reason: :full, .. }
+  expect Fs.files.keys() == ["kinship-unsaved-2.json"]
+}
