@@ -1,4 +1,5 @@
-import ./families { family_of }
+import ./chart_file
+import ./families { family_of, martin_family }
 import ./screens { down, escape, up }
 
 const martins = "Claire† born Paul Anne; Marc born Paul Anne; Marcel born Sophie"
@@ -121,4 +122,23 @@ test "? explains the marks, and the keys fit on the screen" {
   expect screen.press("?").contains("a birth that a full adoption has cut")
   text = screen.press(escape)
   expect not text.contains("(cut)") and text.contains("u unlink") and text.contains("q quit")
+}
+
+test "a pasted zero-width space isn't a name" {
+  var screen = screens.open(martin_family())
+  pasted = "\x1b[200~\u{200b}\x1b[201~"
+  text = screen.press("a{pasted}\r")
+  expect text.contains("Add a person") and text.contains("18 people")
+  _ = screen.press(escape)
+  expect screen.press("r\x15{pasted}\r").contains("Rename")
+  _ = screen.press(escape)
+  expect not screen.press("b{pasted}").contains("New person")
+  expect screen.press("\r").contains("Birth parent of") and screen.app.revision == 0
+}
+
+test "a saved chart with an invisible name opens, and that person can be renamed" {
+  saved = `{"people":[{"id":1,"name":"\u200b","is_living":true}]}`
+  var screen = screens.open(chart_file.decode(saved))
+  _ = screen.press("rAnn\r")
+  expect screen.selected_name() == "Ann"
 }
