@@ -1,6 +1,7 @@
 // Types generated names into the editor, each in one of the many ways that it can be written.
 import ./chart { Chart, Name, Person }
 import ./chart_file
+import ./families { family_of }
 import ./screens { Screen, down, escape, up }
 
 // Each row is one word: its bare letters and digits, and then three ways to write it. The rows are
@@ -194,4 +195,24 @@ test "someone's whole name jumps to a person of that name, whoever else is on th
     selected = screen.app.selected() else panic("the chart isn't empty")
     expect people[screen.app.sheet.family.people.position_of(selected)].0.list() == name.list()
   }
+}
+
+// Spaces, joiners, direction marks, fillers, selectors, tags, controls and the blank braille cell.
+const unseen = " \u{a0}\u{3000}\u{ad}\u{34f}\u{200b}\u{200d}\u{200e}\u{202e}\u{2060}\u{feff}"
+  + "\u{115f}\u{3164}\u{fe0f}\u{e0041}\u{fff9}\u{7}\u{9b}\u{2800}"
+
+// Pastes the text into the dialog that these keys open, presses Enter, and returns what came of it.
+fn outcome(keys: Str, pasted: Str) -> (Text, Bool, Text) {
+  var screen = screens.open(family_of("Bo born Ann Cy"))
+  _ = screen.press("{keys}\x1b[200~{pasted}\x1b[201~\r")
+  saved = chart_file.encode(screen.app.sheet.family)
+  (saved, screen.app.dialog is none, screen.selected_name())
+}
+
+test "a name that can't be seen does just what spaces do, in every dialog" (picks: List<u8>) {
+  characters = unseen.char_list()
+  var pasted = ""
+  for pick in picks.first_items(4) { pasted.push_char(characters[pick % characters.size]) }
+  keys = each("a", "r\x15", "b", "c", "s", "f", "cTot\r", "/cy\r/")
+  expect outcome(keys, pasted) == outcome(keys, "  ")
 }
