@@ -28,6 +28,7 @@
 - Two names are the *same* if they differ only in case, spacing or invisible characters. They're *alike* if they have the same letters and digits in the same order, ignoring case and accents. Any mark that takes no room of its own counts as an accent, and the Turkish ı and İ count as i. Names with no letters or digits, such as "?", are all alike.
 - A search lists those of the same name first, then those whose name is alike, and then its other matches. The jump starts on the first.
 - When choosing a child, a parent or an adopter, a name that's like anyone's starts with no row chosen. The first ↓ chooses the first such person, the first ↑ chooses "New person", and a click chooses its row. Changing the text forgets the choice. Any other name is a new person unless a match is chosen.
+- A typed name of only spaces and invisible characters, control characters among them, counts as nothing typed. A saved chart may still have one, and renaming that person starts from an empty field.
 - A name that's too long for its row on the chart is shortened, and its marks are kept.
 - The picked person is dropped if they're marked as living or deleted, and isn't saved.
 - An empty file is a new chart, and a missing one isn't created until the first edit.

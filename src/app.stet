@@ -86,6 +86,7 @@ pub fn App.select_next_heir(edit self) -> Size? {
 pub fn App.open(edit self, dialog: Dialog) {
   @dialog = dialog
   @typed = if dialog is :rename(person) { @sheet.family.name_of(person) } else { "" }
+  if directory.is_invisible(@typed) { @typed = "" }  // or it would stay, unseen, in the new name
   @highlighted = 0
   if dialog is :choose(purpose) { @search(purpose) }
 }
@@ -170,8 +171,11 @@ fn App.record_adoption(
   @change_to(family, child, message)
 }
 
-// Returns none if nothing but spaces has been typed.
-pub fn App.typed_name(self) -> Name? { Name.of(unicode.trim(@typed)) }
+// Returns none if nothing visible has been typed. That can't be a rule of Name, since a saved chart
+// with an invisible name has to open.
+pub fn App.typed_name(self) -> Name? {
+  if directory.is_invisible(@typed) { none } else { Name.of(unicode.trim(@typed)) }
+}
 
 pub fn App.add_person(edit self) {
   name = @typed_name() else return

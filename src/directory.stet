@@ -3,6 +3,8 @@ import unicode
 import extra/fuzzy
 import ./chart { Chart, PersonId }
 
+const blank_braille = '\u{2800}'
+
 // Everyone in alphabetical order, and the key and the letters of each one's name.
 pub type Directory { people: List<PersonId>, keys: List<Text>, letters: List<Text> }
 
@@ -23,6 +25,13 @@ pub spec fn Directory.covers(self, family: Chart) -> Bool {
   every person: PersonId {
     not family.people.has(person) or @letters.has(letters_of(key_of(family.name_of(person))))
   }
+}
+
+// Whether a name has nothing but spaces and invisible characters.
+pub fn is_invisible(name: Str) -> Bool {
+  key_of(name).char_list().all(c => {
+    c == ' ' or c == blank_braille or unicode.category(c) is :control | :format
+  })
 }
 
 // Two names are the same if they differ only in case, in spacing or in characters that can't be
@@ -64,8 +73,8 @@ pub fn Directory.has_namesake(self, name: Str) -> Bool { @letters.has(letters_of
 // Returns those who have this name, then those whose name is like it, and then everyone else whose
 // name has the typed letters in order, with the best match first.
 pub fn Directory.matches(self, typed: Str) -> List<PersonId> {
+  if is_invisible(typed) { return @people }
   key = key_of(typed)
-  if key.is_empty() { return @people }
   letters = letters_of(key)
   var alike = List<Size>()
   for at, other in @letters {
