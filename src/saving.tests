@@ -284,3 +284,21 @@ test "two editors that end at once each keep their own rescue file" with scenari
     }
   })
 }
+
+test "an editor that's stuck in the middle of a save doesn't hold up another's rescue"
+    with scenarios {
+  scenarios.run(main.main, autostart: false, () => {
+    (stuck, editor) = (start_editor(), start_editor())
+    set_disk_fault(:slow(1s))
+    stuck.type_text("aAnn\r")
+    wait(100ms)
+    stuck.signal(:stop)
+    set_disk_fault(:ok)
+    editor.type_text("aBo\r")
+    wait(5s)
+    editor.signal(:hup)
+    expect editor.wait_for_exit(5s) is not none and last_words(editor).contains("it's busy")
+    expect rescue_file(1) == chart_file.encode(family_of("Bo"))
+    stuck.signal(:kill)
+  })
+}
