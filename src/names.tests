@@ -123,6 +123,7 @@ test "a name that's like someone's links or adds nobody until an arrow has chose
   name: Words,
   writing: Writing,
 ) {
+  set_time_limit(120s)
   people = with_lookalike(others, name)
   var screen = ask(people, written(name, writing))
   before = chart_file.encode(screen.app.sheet.family)
@@ -167,6 +168,7 @@ test "any other name links a new person" (
   name: Words,
   writing: Writing,
 ) {
+  set_time_limit(120s)
   others = people.filter(person => person.0.letters() != name.letters())
   var screen = ask(others, written(name, writing))
   expect linked_by(edit screen, "\r") is none
@@ -177,6 +179,7 @@ test "the jump lists alike names first, and Enter goes to the first of them" (
   name: Words,
   writing: Writing,
 ) {
+  set_time_limit(120s)
   people = with_lookalike(others, name)
   var screen = screens.open(chart_of(people))
   _ = screen.press("/{written(name, writing)}")

@@ -1,5 +1,6 @@
 import sim
 import system { FakeDisk, FakeLog }
+import tasks
 import ./families { family_of }
 
 with Fs, Disk = FakeDisk.new(), Log = FakeLog.new()
@@ -61,4 +62,13 @@ test "a rescue passes over a name that a folder has, and leaves nothing on a ful
   Fs.free_bytes = 0
   expect rescue("another") fails io.Error { reason: :full, .. }
   expect Fs.files.keys() == ["kinship-unsaved-2.json"]
+}
+
+test "rescues at the same time take the first names, one each" {
+  charts: List<Text> = ["Ann", "Bo", "Cy"]
+  simulate(only: [], () => {
+    names = tasks.map(charts, contents => rescue(contents))
+    expect names.sorted() == [1, 2, 3].map(number => "kinship-unsaved-{number}.json")
+    for at, name in names { expect Fs.files[name] == charts[at] }
+  })
 }
