@@ -4,16 +4,24 @@
 1. The degree between two people is the number of generations up to their nearest common ancestor and down again, and it's the same in both directions.
 2. No degree is ever counted through a birth family that a full adoption has cut. A simple adoption keeps both families.
 3. A relative is marked half-blood exactly when the two branches of the path share only one parent.
-4. The listed heirs are exactly the living collateral relatives at the lowest degree found.
+4. With a date of death, the heirs are exactly the collateral survivors at the lowest degree. Without one, they're exactly the living collateral relatives at the lowest degree.
 5. Every birth, adoption and path names people who are on the chart, and nobody is their own ancestor.
 6. An edit changes only what it was asked to.
 7. My work is never lost silently: a chart reopens as I left it, and a file that's damaged, or that someone else has changed, is never overwritten. The owner accepts the one race that README.md describes.
 8. When a name that I type is like someone's, nobody is linked or added as a child, a parent or an adopter until I've chosen.
-9. However I end the program, short of killing it outright, my edits are in the chart's file or a whole rescue file, if either can be written.
+9. However I end the program, short of killing it outright, my edits are in the chart's file or a whole rescue file, if either can be written. The owner accepts the frozen terminal that README.md describes.
 10. A rescue never overwrites a file.
+11. Whichever days the dates stand for, anyone whom the two tests would then make an heir is listed, as an heir or to check. With nobody to check, the heirs are certain.
+12. Nobody is living with a date of death, or certainly dead before their birth.
 
 ## Other rules
-- Heirs are collateral only. Living ancestors and descendants are listed apart, under the heirs.
+- Heirs are collateral only. Ancestors and descendants are listed apart, under the heirs: the living if there's no date of death, and otherwise the survivors and then those in doubt.
+- The two tests are that a relative is living or died on a later day, and that they were born at most 300 days after the death. An unknown birth passes. Whoever fails one is out, whoever passes both survived, and the rest are in doubt.
+- Each test goes by its two dates alone, and a date with `<` has no earliest day. So after a death `<2020`, a living relative born in 1950 is in doubt, though one whose birth is unknown survived.
+- To check are the collaterals in doubt whose degree is no higher than the heirs', or all of them if there's no heir. Only they make the answer provisional, and only they are marked `?` on the chart.
+- An explanation asks to check each date of an open test that isn't a single day. If the dates rule someone out without telling whether they died first or the same day, it says both.
+- A date is refused if it has a space in it or around it. Dates change no degree, path or half-blood mark, and refuse no link.
+- Beside a name, a birth alone is 1950–, and a death alone is –2021. `<2020` stays as it is, but `<2020-03` is ≤2020, since it may be in 2020. The chart's own rows have no years.
 - A sibling whose second parent is unknown is half-blood. The explanation warns that a birth parent is missing from the chart, unless a full adoption makes that irrelevant.
 - A step-parent's full adoption cuts both birth parents, unless the remaining one adopts the child too.
 - A full adoption cuts no other adoption.
@@ -29,7 +37,7 @@
 - A search lists those of the same name first, then those whose name is alike, and then its other matches. The jump starts on the first.
 - When choosing a child, a parent or an adopter, a name that's like anyone's starts with no row chosen. The first ↓ chooses the first such person, the first ↑ chooses "New person", and a click chooses its row. Changing the text forgets the choice. Any other name is a new person unless a match is chosen.
 - A typed name of only spaces and invisible characters, control characters among them, counts as nothing typed. A saved chart may still have one, and renaming that person starts from an empty field.
-- A name that's too long for its row on the chart is shortened, and its marks are kept.
+- A name that's too long for its row, on the chart or in a list, is shortened, and its marks and years are kept.
 - The picked person is dropped if they're marked as living or deleted, and isn't saved.
 - An empty file is a new chart, and a missing one isn't created until the first edit.
 - At the end, the last try at the chart's own file waits at most 2 seconds, and a further signal doesn't stop it or the rescue.
