@@ -194,7 +194,11 @@ pub fn App.rename(edit self, person: PersonId) {
 pub fn App.toggle_living(edit self, person: PersonId) {
   var family = copy @sheet.family
   is_living = not family.is_living(person)
-  family.set_living(person, is_living)
+  family.set_living(person, is_living) catch refusal {
+    @notice = :refused("Not recorded: {refusal.message}.")
+    return
+  }
+
   state = if is_living { "living" } else { "deceased" }
   @change_to(family, person, "Marked {@sheet.family.name_of(person)} as {state}.")
 }

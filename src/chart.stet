@@ -4,19 +4,22 @@ part proofs/chart
 import idmap { Id, IdMap, ManyToMany }
 import text_search
 import unicode
+import ./dates { Date }
 
 pub type Name = Text where not unicode.trim(it).is_empty(), "can't be blank"
-pub data Person { name: Name, is_living: Bool = true }
+pub data Person { name: Name, is_living: Bool = true, born: Date? = none, died: Date? = none }
 pub type PersonId = Id<Person>
 pub type Adoption = simple | full
 pub data Birth {}
 pub type Births = ManyToMany<Person, Person, Birth>
 pub type Adoptions = ManyToMany<Person, Person, Adoption>
 
-pub table Refusal  | message: Str {
-  own_ancestor     | "nobody can be their own ancestor"
-  third_parent     | "a child has at most two birth parents"
-  already_recorded | "that's already on the chart"
+pub table Refusal   | message: Str {
+  own_ancestor      | "nobody can be their own ancestor"
+  third_parent      | "a child has at most two birth parents"
+  already_recorded  | "that's already on the chart"
+  living_but_died   | "nobody with a date of death can be living"
+  died_before_birth | "the death is before the birth"
 }
 
 // Each link has the child on its left and the parent on its right. One pair can have both a birth
@@ -35,6 +38,29 @@ pub type Chart {
   claim every line: Lineage {
     not (is_recorded(@births, @adoptions, line) and line.is_loop())
   }
+  // Nobody is living with a date of death, or certainly dead before their birth.
+  claim every id: PersonId {
+    if @people.get(id) is some(person) { person.is_possible() }
+  }
+
+pub spec fn Person.is_possible(self) -> Bool {
+  died = @died else return true
+  not @is_living
+    and not (@born is some(born) and every birth: Int {
+      every death: Int {
+        if born.allows(birth) and died.allows(death) { birth > death }
+      }
+    })
+}
+
+// Returns why this person can't be on a chart, if they can't.
+pub fn Person.refusal(self) -> Refusal? {
+  claim (result is none) == @is_possible()
+
+  died = try @died
+  if @is_living { return :living_but_died }
+  if (try @born).is_by(died) is :no { :died_before_birth } else { none }
+}
 
 pub spec fn has_three_parents(births: Births, child: PersonId) -> Bool {
   any a: PersonId {
@@ -141,6 +167,7 @@ pub spec fn Chart.lacks_only(self, before: Chart, person: PersonId) -> Bool {
 }
 
 pub fn Chart.add(edit self, take person: Person) -> PersonId {
+  require person.refusal() is none
   claim not (old @people).has(result) and @people.get(result) == old person
   claim @differs_only_in_person(old self, result)
 
@@ -155,10 +182,35 @@ pub fn Chart.rename(edit self, person: PersonId, take name: Name) {
 }
 
 pub fn Chart.set_living(edit self, person: PersonId, is_living: Bool) {
-  claim @people.at(person) == Person { ..(old @people).at(person), is_living }
+  claim fails == (is_living and (old @people).at(person).died is not none)
+  claim if succeeds {
+    @people.at(person) == Person { ..(old @people).at(person), is_living }
+  } else {
+    identical(self, old self)
+  }
+
   claim @differs_only_in_person(old self, person)
 
+  if is_living and @people.at(person).died is not none { fail Refusal.living_but_died }
   @people.at(person).is_living = is_living
+}
+
+// A date of death marks the person as deceased, and clearing it leaves them so.
+pub fn Chart.set_dates(edit self, person: PersonId, born: Date?, died: Date?) {
+  claim fails == (born is some(birth) and died is some(death) and birth.is_by(death) is :no)
+  claim if succeeds {
+    was = (old @people).at(person)
+    @people.at(person) == Person { ..was, born, died, is_living: was.is_living and died is none }
+  } else {
+    identical(self, old self)
+  }
+
+  claim @differs_only_in_person(old self, person)
+
+  is_living = @is_living(person) and died is none
+  dated = Person { ..@people.at(person), born, died, is_living }
+  if dated.refusal() is some(refusal) { fail refusal }
+  @people.at(person) = dated
 }
 
 // Removes a person, with their links to parents and to children.

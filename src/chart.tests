@@ -1,4 +1,4 @@
-import ./families { family_of, named, names }
+import ./families { family_of, named, names, with_dates }
 
 fn parents(family: Chart, name: Str) -> Text {
   names(family, family.parents_of(named(family, name)))
@@ -50,4 +50,21 @@ test "removing a person removes their links" {
   family.remove(named(family, "Eve"))
   expect parents(family, "Ann") == "Mum" and parents(family, "Bo") == ""
   expect children(family, "Gran") == ""
+}
+
+test "a date of death marks a person as deceased, and they stay so until it's cleared" {
+  var family = with_dates(family_of("Ann"), "Ann 1990-05..1990")
+  ann = named(family, "Ann")
+  expect family.set_living(ann, true) fails Refusal.living_but_died
+  family.set_dates(ann, none, none)
+  expect not family.is_living(ann)
+  expect family.set_living(ann, true) succeeds
+}
+
+test "a death is refused only if it's certainly before the birth" {
+  family = family_of("Ann")
+  early = each("1990-04-30", "<1990-05", "1989")
+  expect with_dates(family, "Ann 1990-05..{early}") fails Refusal.died_before_birth
+  possible = each("1990-05..1990-05-01", "1990-05..<1990-05-02", "<2000..1000", "..<1000")
+  expect with_dates(family, "Ann {possible}") succeeds
 }

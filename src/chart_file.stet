@@ -4,6 +4,7 @@ import graph
 import json { Json }
 import system
 import ./chart { Adoption, Chart, Name, Person, PersonId, Refusal }
+import ./dates
 
 data SavedChart { people: List<SavedPerson> }
 
@@ -11,6 +12,8 @@ data SavedPerson {
   id: Int,
   name: Name,
   is_living: Bool,
+  born: Text? = none,
+  died: Text? = none,
   born_to: List<Int> = [],
   adoptions: List<SavedAdoption> = [],
 }
@@ -19,13 +22,18 @@ data SavedAdoption { by: Int, kind: Adoption }
 
 SavedChart is Json { is_saved = true }
 
-pub type Damage = repeated_id(Int) | unknown_id(Int) | refused(Int, Refusal)
+pub type Damage =
+  | repeated_id(Int)
+  | unknown_id(Int)
+  | bad_date(Int, dates.Problem)
+  | refused(Int, Refusal)
 
 pub Damage is Shown {
   fn text(self) -> LogLine {
     match self {
       :repeated_id(id) => "two people have the id {id}"
       :unknown_id(id) => "nobody has the id {id}"
+      :bad_date(id, problem) => "person {id}: a date {system.unquoted_line(problem.message)}"
       :refused(id, refusal) => "person {id}: {system.unquoted_line(refusal.message)}"
     }
   }
@@ -36,6 +44,8 @@ pub fn encode(family: Chart) -> Text {
     id: saved_id(family, person),
     name: family.people.at(person).name,
     is_living: family.is_living(person),
+    born: family.people.at(person).born?.text,
+    died: family.people.at(person).died?.text,
     born_to: family.births.rights_of(person).map(parent => saved_id(family, parent)),
     adoptions: family.adoptions.rights_of(person).map(parent => SavedAdoption {
       by: saved_id(family, parent),
@@ -53,7 +63,7 @@ pub fn decode(bytes: [u8]) -> Chart {
   var family = Chart.new(), ids = Map<Int, PersonId>()
   for saved in people {
     if ids.has(saved.id) { fail Damage.repeated_id(saved.id) }
-    ids[saved.id] = family.add(Person { name: saved.name, is_living: saved.is_living })
+    ids[saved.id] = family.add(person_of(saved))
   }
 
   for id in parents_first(people, ids) {
@@ -62,6 +72,16 @@ pub fn decode(bytes: [u8]) -> Chart {
   }
 
   family
+}
+
+fn person_of(saved: SavedPerson) -> Person {
+  (born, died) = (dates.parse(saved.born else ""), dates.parse(saved.died else "")) catch problem {
+    fail Damage.bad_date(saved.id, problem)
+  }
+
+  person = Person { name: saved.name, is_living: saved.is_living, born, died }
+  if person.refusal() is some(refusal) { fail Damage.refused(saved.id, refusal) }
+  person
 }
 
 // In this order a child has no descendants yet when it's linked, so each link is quick to check.

@@ -1,6 +1,7 @@
 // Charts for the other tests to use.
 import ./chart { Adoption, Chart, Name, Person, PersonId }
 import ./chart_file
+import ./dates
 
 const example: [u8] = embed "../examples/martin.json"
 
@@ -37,6 +38,36 @@ pub fn family_of(clauses: Str) -> Chart {
         else => panic("no such link: {words[1]}")
       }
     }
+  }
+
+  family
+}
+
+// Gives people dates, from clauses such as "Ann 1950..2020-03; Bo Roux ..<2020; Cy 1962..".
+pub fn with_dates(take family: Chart, clauses: Str) -> Chart {
+  for clause in clauses.split(';') {
+    (name, some(life)) = clause.trim().cut_last(' ') else panic("no dates in {clause}")
+    (born, some(died)) = life.cut_text("..") else panic("no .. in {clause}")
+    family.set_dates(named(family, name), dates.parse(born), dates.parse(died))
+  }
+
+  family
+}
+
+// These often overlap or meet, and 2021-01-09 is 300 days after 2020-03-15.
+pub const sample_dates: [Str] = [
+  "", "2020-03-15", "2020-03-16", "2020-03", "2020", "<2020-03-16", "<2020", "2021-01-09",
+  "2021-01-10", "2021-01", "2021", "<2021-02", "1950",
+]
+
+pub type When = Int where 0 <= it < 13
+pub data Life { born: When, died: When }
+
+// Gives each person of a tangle their generated dates, unless the chart refuses them.
+pub fn with_lives(take family: Chart, lives: [Life; 7]) -> Chart {
+  for at, life in lives {
+    (born, died) = (dates.parse(sample_dates[life.born]), dates.parse(sample_dates[life.died]))
+    family.set_dates(family.people.id_at(at), born, died) catch _ {}
   }
 
   family
