@@ -1,6 +1,7 @@
 // The state of the editor, and what the user can do to it. It knows nothing about keys or files.
 import unicode
 import ./chart { Adoption, Chart, Name, Person, PersonId }
+import ./dates
 import ./directory
 import ./outline { Descent }
 import ./sheet { Sheet }
@@ -24,9 +25,13 @@ pub type Dialog =
   | choose(Purpose)
   | add
   | rename(PersonId)
+  | dates(PersonId)
   | delete(PersonId)
   | unlink(PersonId)
   | help
+
+// The fields of the dialog for dates, and why they were last refused.
+pub data TypedDates { born: Text = "", died: Text = "", problem: Text? = none }
 
 pub type App {
   // The state is copied for each key, and this keeps a large chart out of the copy.
@@ -42,6 +47,7 @@ pub type App {
   pub readonly choices: List<Choice> = [],
   // The chosen row of the dialog's list. A name that's like someone's starts with none.
   pub highlighted: Size? = 0,
+  pub typed_dates: TypedDates = TypedDates {},
 }
   // A save is skipped if the revision is the same, so no edit may go uncounted.
   claim every method {
@@ -89,6 +95,13 @@ pub fn App.open(edit self, dialog: Dialog) {
   if directory.is_invisible(@typed) { @typed = "" }  // or it would stay, unseen, in the new name
   @highlighted = 0
   if dialog is :choose(purpose) { @search(purpose) }
+  if dialog is :dates(person) {
+    recorded = @sheet.family.people.at(person)
+    @typed_dates = TypedDates {
+      born: recorded.born?.text else "",
+      died: recorded.died?.text else "",
+    }
+  }
 }
 
 pub fn App.close(edit self) {
@@ -190,6 +203,17 @@ pub fn App.rename(edit self, person: PersonId) {
   family.rename(person, name)
   @change_to(family, person, "Renamed {@sheet.family.name_of(person)} to {name}.")
 }
+
+// Records both of the typed dates, or else neither, and leaves the dialog open with the reason.
+pub fn App.record_dates(edit self, person: PersonId) {
+  born = dates.parse(@typed_dates.born) catch e { return @refuse_dates("the birth {e.message}") }
+  died = dates.parse(@typed_dates.died) catch e { return @refuse_dates("the death {e.message}") }
+  var family = copy @sheet.family
+  family.set_dates(person, born, died) catch refusal { return @refuse_dates(refusal.message) }
+  @change_to(family, person, "Recorded the dates of {@sheet.family.name_of(person)}.")
+}
+
+fn App.refuse_dates(edit self, reason: Str) { @typed_dates.problem = "Not recorded: {reason}." }
 
 pub fn App.toggle_living(edit self, person: PersonId) {
   var family = copy @sheet.family

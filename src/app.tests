@@ -1,19 +1,22 @@
 // Types generated edits into the editor, and compares the whole chart with a plain model after
 // each.
-import ./families { Link, Who, family_of, tangle }
-import ./screens { down, escape }
+import ./families { Life, Link, Who, family_of, sample_dates, tangle, with_lives }
+import ./screens { dating, down, escape }
 
 // Everyone's name is P and their number, and each renaming adds an x.
 type Action =
   | rename(Who)
   | toggle_living(Who)
+  | date(Who, Life)
   | delete(Who)
   | pick(Who)
   | birth_parent(child: Who, parent: Who)
   | child(parent: Who, child: Who, second_parent: Who?)
   | adopt(child: Who, parent: Who, Adoption)
   | unlink(child: Who, nth: Who)
-  | cancel(Who, dialog: Who)
+  | cancel(Who, dialog: Cancelled)
+
+type Cancelled = Int where 0 <= it < 8
 
 // Links are keyed by the child and then the parent.
 data Model {
@@ -89,13 +92,25 @@ fn Model.unlink(edit self, child: Int, nth: Int) {
   }
 }
 
+// Returns the keys, which end with Esc if the dates are to be refused.
+fn Model.set_dates(edit self, who: Int, birth: Str, death: Str) -> Text {
+  (born, died) = (dates.parse(birth), dates.parse(death))
+  if born?.first is some(earliest) and died?.last is some(latest) and latest < earliest {
+    return dating(birth, death) + escape
+  }
+
+  @people[who] = Person { ..@people[who], born, died }
+  if death != "" { @people[who].is_living = false }
+  dating(birth, death)
+}
+
 // Takes the action, and returns the keys that do the same in the editor. An action on someone who
 // isn't on the chart adds them instead.
 fn Model.apply(edit self, action: Action) -> Text {
   who = match action {
     :rename(who) | :toggle_living(who) | :delete(who) | :pick(who) => who
     :birth_parent(who, _) | :child(who, _, _) | :adopt(who, _, _) => who
-    :unlink(who, _) | :cancel(who, _) => who
+    :date(who, _) | :unlink(who, _) | :cancel(who, _) => who
   }
 
   if not @people.has(who) {
@@ -109,6 +124,8 @@ fn Model.apply(edit self, action: Action) -> Text {
       @people[who].name = Name("{@name_of(who)}x")
       "rx\r"
     }
+    :date(_, life) => @set_dates(who, sample_dates[life.born], sample_dates[life.died])
+    :toggle_living(_) if @people[who].died is not none => "l"
     :toggle_living(_) => {
       @people[who].is_living = not @people[who].is_living
       if @picked == who { @picked = none }
@@ -160,7 +177,7 @@ fn Model.apply(edit self, action: Action) -> Text {
       @unlink(who, nth)
       "u{down.repeat(nth)}\r{if has_links { "" } else { escape }}"
     }
-    :cancel(_, dialog) => "{["a", "r", "d", "b", "c", "f", "u"][dialog]}P9{escape}"
+    :cancel(_, dialog) => "{["a", "r", "d", "b", "c", "f", "u", "e"][dialog]}P9{escape}"
   }
 
   jump + keys
@@ -182,6 +199,15 @@ test "each key changes just what the model does" (
   actions: [Action; 12],
 ) {
   check_against_model(tangle(links, living), actions)
+}
+
+test "it does on a chart with dates too" (
+  links: [Link; 10],
+  living: [Bool; 7],
+  lives: [Life; 7],
+  actions: [Action; 12],
+) {
+  check_against_model(with_lives(tangle(links, living), lives), actions)
 }
 
 test "correcting the name of a deceased sibling doesn't make them an heir" {

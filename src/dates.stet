@@ -17,9 +17,9 @@ pub spec fn Date.allows(self, day: Int) -> Bool {
 
 pub fn Date.is_one_day(self) -> Bool { @first == @last }
 
-// Each message follows the words for a date, such as "the date of birth".
+// Each message follows the words for a date, such as "the birth".
 pub table Problem | message: Str {
-  bad_form        | "has to be YYYY, YYYY-MM or YYYY-MM-DD, with no spaces"
+  bad_form        | "has to be just YYYY, YYYY-MM or YYYY-MM-DD"
   too_early       | "has to be in a year from 1000 to 9999"
   not_on_calendar | "isn't on the calendar"
 }

@@ -3,7 +3,7 @@ import extra/term_ui as ui
 import extra/tui { Run, Style }
 import ./app { App, Choice, Purpose }
 import ./chart { Adoption, Chart, PersonId }
-import ./widgets { hint_line, muted }
+import ./widgets { hint_line, muted, refusal_style }
 import ./wording
 
 const width: ui.Length = :fixed(72)
@@ -18,7 +18,8 @@ const help = """
   c      record a child         b    record a birth parent
   s      a simple adoption      f    a full adoption
   r      rename                 u    unlink from a parent
-  d      delete                 q    quit
+  e      edit their dates       d    delete
+  q      quit
 
   b, s and f give the selected person a parent.
 
@@ -34,6 +35,7 @@ pub fn show(edit app: App) {
     :choose(purpose) => chooser(edit app, purpose)
     :add => if name_dialog(edit app, "Add a person") { app.add_person() }
     :rename(person) => if name_dialog(edit app, "Rename") { app.rename(person) }
+    :dates(person) => dates_dialog(edit app, person)
     :delete(person) => delete_dialog(edit app, person)
     :unlink(child) => unlink_dialog(edit app, child)
     :help => help_dialog(edit app)
@@ -47,6 +49,30 @@ fn name_dialog(edit app: App, title: Str) -> Bool {
     is_entered = ui.text_input("name", edit app.typed, placeholder: "Full name")
     hint_line([("Enter", "done"), ("Esc", "cancel")])
     if ui.is_pressed(:escape) { app.close() }
+  })
+
+  is_entered
+}
+
+fn dates_dialog(edit app: App, person: PersonId) {
+  ui.dialog("dates", "Dates of {app.sheet.family.name_of(person)}", width: width, () => {
+    ui.text("A date is YYYY, YYYY-MM or YYYY-MM-DD, with no spaces.", style: muted)
+    ui.text("With < in front, it's any day before that.", style: muted)
+    is_entered_in_birth = date_field("Birth", edit app.typed_dates.born)
+    is_entered_in_death = date_field("Death", edit app.typed_dates.died)
+    ui.text(app.typed_dates.problem else " ", style: refusal_style)
+    hint_line([("Tab", "other date"), ("Enter", "record both"), ("Esc", "cancel")])
+    if is_entered_in_birth or is_entered_in_death { app.record_dates(person) }
+    if ui.is_pressed(:escape) { app.close() }
+  })
+}
+
+// Returns true at Enter.
+fn date_field(title: Str, edit typed: Text) -> Bool {
+  var is_entered = false
+  ui.row(gap: 2, () => {
+    ui.label(title)
+    is_entered = ui.text_input(title, edit typed, placeholder: "unknown")
   })
 
   is_entered

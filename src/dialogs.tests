@@ -1,6 +1,6 @@
 import ./chart_file
-import ./families { family_of, martin_family }
-import ./screens { down, escape, up }
+import ./families { family_of, martin_family, with_dates }
+import ./screens { dating, down, escape, up }
 
 const martins = "Claire† born Paul Anne; Marc born Paul Anne; Marcel born Sophie"
 
@@ -122,6 +122,7 @@ test "? explains the marks, and the keys fit on the screen" {
   expect screen.press("?").contains("a birth that a full adoption has cut")
   text = screen.press(escape)
   expect not text.contains("(cut)") and text.contains("u unlink") and text.contains("q quit")
+  expect text.contains("e dates") and not text.contains("…")
 }
 
 test "a pasted zero-width space isn't a name" {
@@ -141,4 +142,49 @@ test "a saved chart with an invisible name opens, and that person can be renamed
   var screen = screens.open(chart_file.decode(saved))
   _ = screen.press("rAnn\r")
   expect screen.selected_name() == "Ann"
+}
+
+test "e starts from the recorded dates, Enter in either field records both, and Esc neither" {
+  var screen = screens.open(with_dates(family_of("Ann; Bo"), "Ann 1950..<2020"))
+  text = screen.press("e")
+  expect text.contains("Birth  1950") and text.contains("Death  <2020")
+  expect screen.press("-02\t-03{escape}").contains("Born 1950, died <2020 ")
+  expect screen.app.revision == 0
+
+  expect screen.press("e-02{down}-03{each("", up)}\r").contains("Born 1950-02, died <2020-03 ")
+  expect screen.app.dialog is none and screen.press("/bo\re").contains("Birth  unknown")
+}
+
+test "a date that's refused leaves the dialog open with the reason, and nothing recorded" {
+  var screen = screens.open(martin_family())
+  (date, reason) = each(
+    ("2021-02-29", "isn't on the calendar"),
+    ("1900-02-29", "isn't on the calendar"),
+    ("2020-13", "isn't on the calendar"),
+    ("2020-3-5", "has to be just YYYY, YYYY-MM or YYYY-MM-DD"),
+    ("15/03/2020", "has to be just YYYY, YYYY-MM or YYYY-MM-DD"),
+    ("<", "has to be just YYYY, YYYY-MM or YYYY-MM-DD"),
+    ("0999", "has to be in a year from 1000 to 9999"),
+  )
+
+  (field, keys) = each(("birth", dating(date, "9999")), ("death", dating("1000", date)))
+  expect screen.press("/hugo\r{keys}").contains("Not recorded: the {field} {reason}.")
+  expect screen.app.dialog is some(:dates(_)) and screen.app.revision == 0
+  expect chart_file.encode(screen.app.sheet.family) == chart_file.encode(martin_family())
+  _ = screen.press(escape)
+  expect not screen.press("e").contains("Not recorded")
+}
+
+test "a death can't be before the birth, and keeps a person deceased until it's cleared" {
+  var screen = screens.open(martin_family())
+  text = screen.press("/hugo\r{dating("1990-05", each("1990-04-30", "<1990-05"))}")
+  expect text.contains("Not recorded: the death is before the birth.")
+  expect chart_file.encode(screen.app.sheet.family) == chart_file.encode(martin_family())
+
+  expect screen.press("\x151990\r").contains("Born 1990-05, died 1990 ")
+  refused = screen.press("l")
+  expect refused.contains("nobody with a date of death can be living")
+  expect refused.contains("Hugo Lambert †") and screen.app.revision == 1
+  expect screen.press("e\t\x15\r").contains("Hugo Lambert †")
+  expect not screen.press("l").contains("Hugo Lambert †")
 }

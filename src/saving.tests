@@ -7,9 +7,9 @@ import server/scenarios {
 }
 import ./chart { Name, Person }
 import ./chart_file
-import ./families { family_of, martin_family }
+import ./families { family_of, martin_family, with_dates }
 import ./main
-import ./screens { down }
+import ./screens { dating, down }
 
 fn screen_of(editor: HostProcess) -> Text {
   var pane = tui.Pane.new(80, 24, 0)
@@ -56,6 +56,17 @@ test "each kind of edit is in the file by the time it's shown, and survives a po
 
     power_loss()
     expect is_saved("Anne†; Mum; Anne full Eve")
+  })
+}
+
+test "dates are in the file by the time they're shown, and refused ones never are" with scenarios {
+  scenarios.run(main.main, autostart: false, () => {
+    editor = start_editor()
+    press(editor, "aAnn\r{dating("1950", "1949")}", "Not recorded")
+    expect is_saved("Ann")
+    press(editor, "\x15<2020\r", "Recorded the dates")
+    expect read_file("family.json")
+      == chart_file.encode(with_dates(family_of("Ann"), "Ann 1950..<2020"))
   })
 }
 

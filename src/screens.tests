@@ -10,6 +10,9 @@ pub const down = "\x1b[B"
 pub const end = "\x1b[F"
 pub const escape = "\x1b"
 
+// The keys that replace both of the selected person's dates.
+pub fn dating(born: Str, died: Str) -> Text { "e\x15{born}\t\x15{died}\r" }
+
 pub data Screen { app: App, session: ui.Session }
 
 pub fn open(family: Chart, size: (Int, Int) = (80, 24)) -> Screen {

@@ -7,7 +7,7 @@ import ./dialogs
 import ./heirs { Succession }
 import ./outline { Role, Row, columns_per_generation }
 import ./sheet { Sheet }
-import ./widgets { hint_line, muted }
+import ./widgets { hint_line, muted, refusal_style }
 import ./wording
 
 const heir_style = Style { color: :green, bold: true }
@@ -25,9 +25,9 @@ const key_hints: List<List<(Str, Str)>> = [
     ("a", "add"),
     ("c", "child"),
     ("b", "birth parent"),
-    ("s", "simple adoption"),
-    ("f", "full adoption"),
+    ("s/f", "simple/full adoption"),
     ("u", "unlink"),
+    ("e", "dates"),
   ],
   [
     ("l", "living"),
@@ -59,7 +59,7 @@ pub fn show(edit app: App) {
 
   match app.notice {
     some(:done(message)) => ui.text(message)
-    some(:refused(message)) => ui.text(message, style: Style { color: :red, bold: true })
+    some(:refused(message)) => ui.text(message, style: refusal_style)
     none => ui.label("")
   }
 
@@ -90,6 +90,7 @@ fn person_keys(edit app: App, person: PersonId) {
   if ui.is_pressed(:char('f')) { app.open(:choose(:adopter_of(person, :full))) }
   if ui.is_pressed(:char('u')) { app.open(:unlink(person)) }
   if ui.is_pressed(:char('l')) { app.toggle_living(person) }
+  if ui.is_pressed(:char('e')) { app.open(:dates(person)) }
   if ui.is_pressed(:char('r')) { app.open(:rename(person)) }
   if ui.is_pressed(:char('d')) { app.open(:delete(person)) }
 }
@@ -205,6 +206,7 @@ fn person_panel(sheet: Sheet, person: PersonId) {
   ui.panel(wording.full_name(sheet.family, person), height: :fill, () => {
     // Each person starts scrolled to the top.
     ui.component("{person}", () => ui.scroll("person", () => {
+      if wording.whole_dates(sheet.family.people.at(person)) is some(line) { ui.text(line) }
       if sheet.picked() is some(deceased) and person != deceased {
         explanation(sheet, deceased, person)
         ui.label("")

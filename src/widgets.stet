@@ -3,6 +3,7 @@ import extra/term_ui as ui
 import extra/tui { Run, Style }
 
 pub const muted = Style { dim: true }
+pub const refusal_style = Style { color: :red, bold: true }
 
 // Shows keys, each with what it does.
 pub fn hint_line(hints: [(Str, Str)]) {

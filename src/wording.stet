@@ -1,10 +1,20 @@
 // People and their kinship, in words.
-import ./chart { Chart, PersonId }
+import ./chart { Chart, Person, PersonId }
 import ./kinship { Path }
 import ./outline
 
 pub fn full_name(family: Chart, person: PersonId) -> Text {
   if family.is_living(person) { family.name_of(person) } else { "{family.name_of(person)} †" }
+}
+
+// Returns none if neither date is known.
+pub fn whole_dates(person: Person) -> Text? {
+  match (person.born?.text, person.died?.text) {
+    (some(born), some(died)) => "Born {born}, died {died}"
+    (some(born), none) => "Born {born}"
+    (none, some(died)) => "Died {died}"
+    (none, none) => none
+  }
 }
 
 pub fn name_list(family: Chart, people: [PersonId]) -> Text {
