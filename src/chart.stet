@@ -43,6 +43,8 @@ pub type Chart {
     if @people.get(id) is some(person) { person.is_possible() }
   }
 
+pub fn Person.has_dates(self) -> Bool { @born is not none or @died is not none }
+
 pub spec fn Person.is_possible(self) -> Bool {
   died = @died else return true
   not @is_living

@@ -1,9 +1,9 @@
 // The dialogs, and their keys.
 import extra/term_ui as ui
-import extra/tui { Run, Style }
+import extra/tui { Style }
 import ./app { App, Choice, Purpose }
 import ./chart { Adoption, Chart, PersonId }
-import ./widgets { hint_line, muted, refusal_style }
+import ./widgets { hint_line, listed_person, muted, refusal_style }
 import ./wording
 
 const width: ui.Length = :fixed(72)
@@ -100,7 +100,7 @@ fn unlink_dialog(edit app: App, child: PersonId) {
       at => {
         (descent, parent) = links[at]
         link = if descent is :adoption(kind) { "{kind.name} adoption by" } else { "birth to" }
-        ui.label("{link} {wording.full_name(sheet.family, parent)}")
+        listed_person("{link} ", sheet.family.people.at(parent))
       },
     )
 
@@ -165,7 +165,8 @@ fn first_choice(family: Chart, choices: [Choice]) -> Size? {
 
 fn choice_line(family: Chart, choice: Choice) {
   match choice {
-    :existing(person) => person_line(family, person)
+    :existing(person) =>
+      listed_person("", family.people.at(person), remark: wording.identification(family, person))
     :new_person(name) => ui.label("+ New person: {name}", style: Style { color: :green })
   }
 }
@@ -183,13 +184,4 @@ fn question(family: Chart, purpose: Purpose) -> Text {
 table adoption_effect(kind: Adoption) -> Str {
   :simple => "A simple adoption keeps the birth family too."
   :full   => "A full adoption cuts all ties to the birth family."
-}
-
-fn person_line(family: Chart, person: PersonId) {
-  runs: List<Run> = [
-    Run { text: wording.full_name(family, person) },
-    Run { text: "  {wording.identification(family, person)}", style: muted },
-  ]
-
-  ui.styled_text(runs, wraps: false)
 }

@@ -1,8 +1,8 @@
 // Types names that are like someone's into the example chart.
 import extra/term_ui as ui
 import ./chart_file
-import ./families { family_of, martin_family, named, names }
-import ./screens { Screen, down, escape, up }
+import ./families { family_of, martin_family, named, names, with_dates }
+import ./screens { Screen, dating, down, escape, up }
 
 const asking = "Someone on the chart has such a name. Choose with the arrows."
 
@@ -75,4 +75,24 @@ test "no row is drawn as chosen until an arrow or a click chooses one" {
   (keys, chosen) = each<(Str, Str)>((up, "+ New person: bo"), (down, "Bo"), (click, "Bob"))
   expect not screen.press(keys).contains(asking)
   expect ui.highlighted_text(screen.frame()).trim() == chosen
+}
+
+test "years tell namesakes apart wherever someone is chosen, and aren't searched" {
+  var screen = screens.open(martin_family())
+  _ = screen.press(
+    "/hugo\r{dating("1962", "")}aHugo Lambert\r{dating("2000-02-29", "")}/luc martin\r"
+  )
+  text = screen.press(each("/hugo", "chugo", "bhugo", "shugo", "fhugo", "bHugo Lambert"))
+  expect text.contains("Hugo Lambert 1962–  child of Jeanne")
+    and text.contains("Hugo Lambert 2000–")
+  _ = screen.press(escape)
+  _ = screen.press("/1962")
+  expect screen.app.choices.is_empty()
+}
+
+test "a long name doesn't hide the years of someone who is chosen or unlinked" {
+  name = "Marie-{"Madeleine-".repeat(9)}Roux"
+  family = with_dates(family_of("Bo simple {name}; {name} born Eve"), "{name} 1950..2021")
+  var screen = screens.open(family)
+  expect screen.press(each("/marie", "/bo\ru")).contains("… † 1950–2021")
 }

@@ -2,12 +2,12 @@
 import extra/term_ui as ui
 import extra/tui { Run, Style }
 import ./app { App }
-import ./chart { PersonId }
+import ./chart { Person, PersonId }
 import ./dialogs
 import ./heirs { Succession }
 import ./outline { Role, Row, columns_per_generation }
 import ./sheet { Sheet }
-import ./widgets { hint_line, muted, refusal_style }
+import ./widgets { hint_line, listed_person, marked_name, muted, refusal_style }
 import ./wording
 
 const heir_style = Style { color: :green, bold: true }
@@ -126,12 +126,7 @@ fn chart_row(sheet: Sheet, row: Row, first_column: Size) {
   ]
 
   ui.row(gap: 1, () => {
-    // If they don't both fit, it's the name that's shortened.
-    ui.with_size(height: :fixed(1), (columns, _) => ui.row(() => {
-      width = max(min(tui.row_width(name) - first_column, columns - tui.row_width(marks)), 0)
-      ui.styled_text(name, wraps: false, width: :fixed(width), first_column: first_column)
-      ui.styled_text(marks, wraps: false)
-    }))
+    marked_name(name, marks, first_column: first_column)
 
     // A degree beside a cut birth would seem to be counted through it.
     if sheet.picked() is not none and not is_cut { degree_mark(sheet, row.person) }
@@ -183,11 +178,21 @@ fn heir_list(sheet: Sheet, found: Succession, selected: PersonId?) {
   ui.scroll_list("heirs", heirs.size, height: :fixed(min(heirs.size, max_heir_rows)), at => {
     heir = heirs[at]
     style = Style { ..heir_style, underline: heir == selected }
-    ui.row(gap: 1, () => {
-      ui.label("★ {sheet.family.name_of(heir)}", style: style, width: :fill)
-      if found.paths[heir].line is :half_blood { ui.label("half-blood", style: half_blood_style) }
-    })
+    heir_row(sheet.family.people.at(heir), found.paths[heir].line is :half_blood, style)
   })
+}
+
+fn heir_row(heir: Person, is_half_blood: Bool, style: Style) {
+  ui.with_size(height: :fixed(1), (columns, _) => ui.row(gap: 1, () => {
+    listed_person("★ ", heir, style)
+
+    // Years and the whole word would leave little of the name on a narrow screen.
+    in_full = Run { text: "★ {heir.name}{wording.life_marks(heir)} half-blood" }
+    is_tight = heir.has_dates() and tui.row_width([in_full]) > columns
+    if is_half_blood {
+      ui.label(if is_tight { "half" } else { "half-blood" }, style: half_blood_style)
+    }
+  }))
 }
 
 fn direct_line_list(sheet: Sheet, found: Succession) {
@@ -196,7 +201,7 @@ fn direct_line_list(sheet: Sheet, found: Succession) {
   ui.scroll_list("direct", people.size, height: :fixed(min(people.size, max_direct_rows)), at => {
     person = people[at]
     ui.row(gap: 1, () => {
-      ui.label("  {sheet.family.name_of(person)}", width: :fill)
+      listed_person("  ", sheet.family.people.at(person))
       ui.label("{found.paths[person].degree()}°")
     })
   })

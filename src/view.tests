@@ -1,6 +1,6 @@
 import ./chart_file
 import ./chart { Chart, Name }
-import ./families { Link, Who, family_of, martin_family, named, tangle }
+import ./families { Link, Who, family_of, martin_family, named, tangle, with_dates }
 import ./kinship { Path }
 import ./screens { down, end }
 
@@ -288,4 +288,11 @@ test "the example in README.md" {
   text = screen.press("/cla\r\r")
   expect text.contains("2 heirs at degree 3") and text.contains("★ Inès Garnier")
   expect text.contains("★ Émile Martin        half-blood") and text.contains("Denis Faure (cut)")
+}
+
+test "the lists have years, and shorten half-blood before a name" {
+  var screen = screens.open(with_dates(martin_family(), "Émile Martin 1980..; Inès Garnier 1985.."))
+  expect panel(screen.press("/cla\r\r"), "Heirs of").last_items(2)
+    == ["★ Émile Martin 1980– half-blood", "★ Inès Garnier 1985–"]
+  expect screen.press("r-Haddad\r").contains("★ Émile Martin-Haddad 1980– half")
 }

@@ -1,10 +1,31 @@
 // People and their kinship, in words.
 import ./chart { Chart, Person, PersonId }
+import ./dates { Date }
 import ./kinship { Path }
 import ./outline
 
 pub fn full_name(family: Chart, person: PersonId) -> Text {
   if family.is_living(person) { family.name_of(person) } else { "{family.name_of(person)} †" }
+}
+
+// Returns what follows a name where namesakes have to be told apart, as in " † 1950–2021".
+pub fn life_marks(person: Person) -> Text {
+  dagger = if person.is_living { "" } else { " †" }
+  if not person.has_dates() { return dagger }
+  "{dagger} {year_of(person.born)}–{year_of(person.died)}"
+}
+
+fn year_of(known: Date?) -> Text {
+  date = known else return ""
+  if date.first is not none { return date.text[..4] }
+
+  // A day before March 2020 may still be in 2020.
+  is_before_the_year = date.text[5..] is "" | "-01" | "-01-01"
+  "{if is_before_the_year { "<" } else { "≤" }}{date.text[1..5]}"
+}
+
+fn name_with_years(family: Chart, person: PersonId) -> Text {
+  family.name_of(person) + life_marks(family.people.at(person))
 }
 
 // Returns none if neither date is known.
@@ -94,7 +115,7 @@ fn removal(generations: Int) -> Text {
 pub fn generations(family: Chart, path: Path) -> List<Text> {
   people = path.people
   width = "{path.degree()}".size
-  var lines: List<Text> = ["{" ".repeat(width)}   {full_name(family, people[0])}"]
+  var lines: List<Text> = ["{" ".repeat(width)}   {name_with_years(family, people[0])}"]
   for at in 1..people.size {
     (arrow, child, parent) = if at <= path.top {
       ("↑", people[at - 1], people[at])
@@ -103,7 +124,9 @@ pub fn generations(family: Chart, path: Path) -> List<Text> {
     }
 
     count = "{at}".pad_start(width)
-    lines.push("{count} {arrow} {full_name(family, people[at])}{tie_note(family, child, parent)}")
+    lines.push(
+      "{count} {arrow} {name_with_years(family, people[at])}{tie_note(family, child, parent)}"
+    )
   }
 
   lines

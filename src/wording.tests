@@ -1,4 +1,4 @@
-import ./families { family_of, named }
+import ./families { family_of, named, with_dates }
 
 expect relation_title(1, 0) == "parent" and relation_title(0, 1) == "child"
 expect relation_title(2, 0) == "grandparent" and relation_title(0, 3) == "great-grandchild"
@@ -59,4 +59,25 @@ test "a simple adoption doesn't hide that a birth parent is missing" {
 
   // After a full adoption, the missing parent would make no difference.
   expect explained("{family}; Bo full Dad Eve", "Ann", "Bo").ends_with("share only Dad.")
+}
+
+fn marks_of(life: Str) -> Text {
+  life_marks(with_dates(family_of("Ann"), "Ann {life}").people.values[0])
+}
+
+test marks_of {
+  ".."                    => ""
+  "1962.."                => " 1962–"
+  "1950-02-03..2021-06"   => " † 1950–2021"
+  "..<2020"               => " † –<2020"
+  "<1950-01..<2020-01-01" => " † <1950–<2020"
+  "<1950-02..<2020-01-02" => " † ≤1950–≤2020"
+}
+
+test "a path has the years that are known" {
+  family =
+    with_dates(family_of("Ann born Dad; Bo simple Dad"), "Ann 1950..2020-03; Bo 1962-07-01..")
+  path = kinship.nearest_paths(family, named(family, "Ann"))[named(family, "Bo")]
+  expect generations(family, path)
+    == ["    Ann † 1950–2020", "1 ↑ Dad", "2 ↓ Bo 1962– (simple adoption)"]
 }
