@@ -1,46 +1,78 @@
 // Who the nearest collateral heirs of a deceased person are.
 import ./chart { Chart, PersonId }
 import ./kinship { Paths }
+import ./survival { Standing }
 
 pub data Succession {
   deceased: PersonId,
   paths: Paths,
   heirs: List<PersonId>,
-  // The living ancestors and descendants, nearest first. They aren't collateral, so they aren't
-  // heirs here, but a clerk has to know of them.
+  // The collaterals who would be heirs if they turned out to have survived, nearest first.
+  to_check: List<PersonId>,
+  // The ancestors and descendants who survived, and those in doubt, nearest first. They aren't
+  // collateral, so they aren't heirs here, but a clerk has to know of them.
   direct_line: List<PersonId>,
+  direct_in_doubt: List<PersonId>,
 }
 
-// Whether the paths are the nearest on this chart, the heirs are exactly the living collateral
-// relatives at the lowest degree, and the direct line is the living whose nearest path is direct.
+pub fn Succession.is_provisional(self) -> Bool { not @to_check.is_empty() }
+
+// Whether the paths are the nearest on this chart, and each list has exactly those that it should.
 pub spec fn Succession.is_right_for(self, family: Chart) -> Bool {
   kinship.are_nearest(family, @deceased, @paths)
-    and (every person: PersonId { @heirs.has(person) == is_heir(family, @paths, person) })
     and (every person: PersonId {
-      @direct_line.has(person) == is_living_in_direct_line(family, @paths, person)
+      @heirs.has(person) == is_near_enough(family, @deceased, @paths, person, :survived)
+    })
+    and (every person: PersonId {
+      @to_check.has(person) == is_near_enough(family, @deceased, @paths, person, :in_doubt)
+    })
+    and (every person: PersonId {
+      @direct_line.has(person)
+        == (is_direct(@paths, person) and stands(family, @deceased, person, :survived))
+    })
+    and (every person: PersonId {
+      @direct_in_doubt.has(person)
+        == (is_direct(@paths, person) and stands(family, @deceased, person, :in_doubt))
     })
 }
 
-pub spec fn is_heir(family: Chart, paths: Paths, person: PersonId) -> Bool {
-  is_living_collateral(family, paths, person) and every other: PersonId {
-    if is_living_collateral(family, paths, other) {
-      paths[person].degree() <= paths[other].degree()
+// Whether this is a collateral of this standing, and no collateral who survived is nearer.
+pub spec fn is_near_enough(
+  family: Chart,
+  deceased: PersonId,
+  paths: Paths,
+  person: PersonId,
+  standing: Standing,
+) -> Bool {
+  is_collateral(paths, person)
+    and stands(family, deceased, person, standing)
+    and every other: PersonId {
+      if is_collateral(paths, other) and stands(family, deceased, other, :survived) {
+        paths[person].degree() <= paths[other].degree()
+      }
     }
-  }
 }
 
-pub spec fn is_living_collateral(family: Chart, paths: Paths, person: PersonId) -> Bool {
-  family.people.get(person) is some(found)
-    and found.is_living
-    and paths.get(person) is some(path)
-    and path.line != :direct
+pub spec fn is_collateral(paths: Paths, person: PersonId) -> Bool {
+  paths.get(person) is some(path) and path.line != :direct
 }
 
-pub spec fn is_living_in_direct_line(family: Chart, paths: Paths, person: PersonId) -> Bool {
-  family.people.get(person) is some(found)
-    and found.is_living
-    and paths.get(person) is some(path)
-    and path.line == :direct
+pub spec fn is_direct(paths: Paths, person: PersonId) -> Bool {
+  paths.get(person) is some(path) and path.line == :direct
+}
+
+// The deceased has no standing, though a loose date would leave it open if they outlived
+// themselves.
+pub spec fn stands(
+  family: Chart,
+  deceased: PersonId,
+  person: PersonId,
+  standing: Standing,
+) -> Bool {
+  person != deceased
+    and family.people.get(deceased) is some(dead)
+    and family.people.get(person) is some(relative)
+    and survival.standing(relative, dead.died) == standing
 }
 
 pub fn succession(family: Chart, deceased: PersonId) -> Succession {
@@ -50,20 +82,25 @@ pub fn succession(family: Chart, deceased: PersonId) -> Succession {
   claim never panics
 
   paths = kinship.nearest_paths(family, deceased)
-  heirs = family.by_name(nearest_of(paths, living_collaterals(family, paths)))
-  direct_line =
-    paths.keys().filter(person => paths[person].line == :direct and family.is_living(person))
-
+  survivors = relatives(family, deceased, paths, :survived)
+  in_doubt = relatives(family, deceased, paths, :in_doubt)
+  rivals = collaterals(paths, survivors)
   Succession {
     deceased,
+    heirs: in_order(family, paths, as_near_as(paths, rivals, rivals)),
+    to_check: in_order(family, paths, as_near_as(paths, collaterals(paths, in_doubt), rivals)),
+    direct_line: in_order(family, paths, survivors.filter(person => paths[person].line == :direct)),
+    direct_in_doubt: in_order(
+      family,
+      paths,
+      in_doubt.filter(person => paths[person].line == :direct),
+    ),
     paths,
-    heirs,
-    direct_line: family.by_name(direct_line).sorted_by(person => paths[person].degree()),
   }
 }
 
-// A living brother or sister is never passed over, unless an adoption has also put them in the
-// direct line.
+// A brother or sister who survived is never passed over, unless an adoption has also put them in
+// the direct line.
 pub proof fn siblings_inherit(
   family: Chart,
   found: Succession,
@@ -72,7 +109,7 @@ pub proof fn siblings_inherit(
 ) {
   require found.is_right_for(family)
   require family.ties(found.deceased, parent) and family.ties(sibling, parent)
-  require family.people.get(sibling) is some(person) and person.is_living
+  require stands(family, found.deceased, sibling, :survived)
   claim found.heirs.has(sibling)
     or (found.paths.get(sibling) is some(path) and path.line == :direct)
 
@@ -87,7 +124,7 @@ pub proof fn close_family_is_no_heir(family: Chart, found: Succession, person: P
   require person == found.deceased
     or family.ties(found.deceased, person)
     or family.ties(person, found.deceased)
-  claim not found.heirs.has(person)
+  claim not found.heirs.has(person) and not found.to_check.has(person)
 
   path = if person == found.deceased {
     kinship.Path { people: [person], top: 0, line: :direct }
@@ -99,22 +136,48 @@ pub proof fn close_family_is_no_heir(family: Chart, found: Succession, person: P
   prove kinship.connects(family, path, found.deceased, person)
 }
 
-fn living_collaterals(family: Chart, paths: Paths) -> List<PersonId> {
+fn relatives(
+  family: Chart,
+  deceased: PersonId,
+  paths: Paths,
+  standing: Standing,
+) -> List<PersonId> {
   claim every person: PersonId {
-    result.has(person) == is_living_collateral(family, paths, person)
+    result.has(person) == (paths.has(person) and stands(family, deceased, person, standing))
   }
 
-  paths.keys().filter(person => paths[person].line != :direct and family.is_living(person))
+  death = family.people.at(deceased).died
+  paths.keys().filter(person => {
+    person != deceased and survival.standing(family.people.at(person), death) == standing
+  })
 }
 
-fn nearest_of(paths: Paths, relatives: [PersonId]) -> List<PersonId> {
-  proved require every person in relatives { paths.has(person) }
+fn collaterals(paths: Paths, people: [PersonId]) -> List<PersonId> {
+  proved require every person in people { paths.has(person) }
   claim every person: PersonId {
-    result.has(person)
-      == (relatives.has(person)
-        and every other in relatives { paths[person].degree() <= paths[other].degree() })
+    result.has(person) == (people.has(person) and is_collateral(paths, person))
   }
 
-  nearest = relatives.min_by(person => paths[person].degree()) else return []
-  relatives.filter(person => paths[person].degree() == paths[nearest].degree())
+  people.filter(person => paths[person].line != :direct)
+}
+
+// Returns those of the people whose degree is no higher than any rival's.
+fn as_near_as(paths: Paths, people: [PersonId], rivals: [PersonId]) -> List<PersonId> {
+  proved require every person in people { paths.has(person) }
+  proved require every rival in rivals { paths.has(rival) }
+  claim every person: PersonId {
+    result.has(person)
+      == (people.has(person)
+        and every rival in rivals { paths[person].degree() <= paths[rival].degree() })
+  }
+
+  nearest = rivals.min_by(rival => paths[rival].degree()) else return people
+  people.filter(person => paths[person].degree() <= paths[nearest].degree())
+}
+
+// Puts people nearest first, and then in alphabetical order.
+fn in_order(family: Chart, paths: Paths, people: [PersonId]) -> List<PersonId> {
+  claim every person: PersonId { result.has(person) == people.has(person) }
+
+  family.by_name(people).sorted_by(person => paths[person].degree())
 }
