@@ -80,12 +80,14 @@ pub fn App.pick(edit self, person: PersonId) {
   _ = @select_next_heir()
 }
 
-// Returns that heir's position in the list, or none if there are no heirs.
+// Goes through the heirs and then those to check. Returns the position among them all, or none if
+// there's nobody.
 pub fn App.select_next_heir(edit self) -> Size? {
-  heirs = (try @sheet.succession).heirs
-  if heirs.is_empty() { return none }
-  next = if heirs.find(try @selected()) is some(at) { (at + 1) % heirs.size } else { 0 }
-  @select(heirs[next])
+  found = try @sheet.succession
+  listed = found.heirs + found.to_check
+  if listed.is_empty() { return none }
+  next = if listed.find(try @selected()) is some(at) { (at + 1) % listed.size } else { 0 }
+  @select(listed[next])
   next
 }
 

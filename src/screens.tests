@@ -32,3 +32,21 @@ pub fn Screen.press(edit self, keys: Str) -> Text {
 pub fn Screen.selected_name(self) -> Str {
   @app.sheet.family.name_of(@app.selected() else return "nobody")
 }
+
+// Returns the lines of the panel whose title begins like this, without its scroll bar or its
+// padding.
+pub fn panel(text: Str, title: Str) -> List<Text> {
+  lines = text.lines()
+  top = lines.find_where(line => line.contains("╭ {title}")) else panic("no {title} in {text}")
+  first = lines[top].cut_text("╭ {title}").0.char_count() + 1
+  width = lines[top].char_list()[first..].find('╮') else panic("{title} has no corner")
+  var found = List<Text>()
+  for line in lines[top + 1..] {
+    cells = line.char_list()
+    if cells[first - 1] != '│' { break }
+    inside = cells[first..first + width].map(cell => "{cell}").join("").trim_suffix("┃")
+    if not inside.is_blank() { found.push(inside.words().list().join(" ")) }
+  }
+
+  found
+}

@@ -49,3 +49,7 @@ pub fn Sheet.path_to(self, person: PersonId) -> read Path? {
 pub fn Sheet.is_heir(self, person: PersonId) -> Bool {
   @succession is some(found) and found.heirs.has(person)
 }
+
+pub fn Sheet.is_to_check(self, person: PersonId) -> Bool {
+  @succession is some(found) and found.to_check.has(person)
+}

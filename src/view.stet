@@ -11,13 +11,15 @@ import ./widgets { hint_line, listed_person, marked_name, muted, refusal_style }
 import ./wording
 
 const heir_style = Style { color: :green, bold: true }
+const doubt_style = Style { color: :yellow, bold: true }
 const half_blood_style = Style { color: :yellow }
 
 // The chart scrolls sideways to leave this many columns for the selected person.
 const room_for_name = 32
 
-// Longer lists scroll.
+// Longer lists scroll. The heirs make room for those to check, so that the person's panel has some.
 const max_heir_rows = 5
+const max_provisional_rows = 3
 const max_direct_rows = 2
 
 const key_hints: List<List<(Str, Str)>> = [
@@ -72,16 +74,25 @@ pub fn show(edit app: App) {
 fn chart_keys(edit app: App) {
   if ui.is_pressed(:char('a')) { app.open(:add) }
   if ui.is_pressed(:char('/')) { app.open(:choose(:jump)) }
-  if ui.is_pressed(:char('n')) and app.select_next_heir() is some(at) { ui.scroll_to("heirs", at) }
+  if ui.is_pressed(:char('n')) and app.select_next_heir() is some(at) {
+    scroll_to_heir(app.sheet, at)
+  }
+
   if ui.is_pressed(:char('o')) { app.select_other_place() }
   if ui.is_pressed(:char('?')) { app.open(:help) }
   if ui.is_pressed(:char('q')) { ui.quit() }
 }
 
+// The position counts the heirs, and then those to check.
+fn scroll_to_heir(sheet: Sheet, at: Size) {
+  count = (sheet.succession else return).heirs.size
+  if at < count { ui.scroll_to("heirs", at) } else { ui.scroll_to("to check", at - count) }
+}
+
 fn person_keys(edit app: App, person: PersonId) {
   if ui.is_pressed(:enter) {
     app.pick(person)
-    ui.scroll_to("heirs", 0)
+    for list in ["heirs", "to check", "direct"] { ui.scroll_to(list, 0) }
   }
 
   if ui.is_pressed(:char('c')) { app.open(:choose(:child_of(person))) }
@@ -139,10 +150,17 @@ fn degree_mark(sheet: Sheet, person: PersonId) {
     return ui.label("◆ deceased", style: Style { color: :magenta, bold: true })
   }
 
-  (star, style) = if sheet.is_heir(person) { ("★", heir_style) } else { (" ", Style {}) }
+  (mark, style) = if sheet.is_heir(person) {
+    ("★", heir_style)
+  } else if sheet.is_to_check(person) {
+    ("?", doubt_style)
+  } else {
+    (" ", Style {})
+  }
+
   ui.styled_text(
     [
-      Run { text: "{star} {path.degree()}° ", style },
+      Run { text: "{mark} {path.degree()}° ", style },
       Run {
         text: if path.line is :half_blood { "half " } else { "     " },
         style: half_blood_style,
@@ -165,17 +183,41 @@ fn heirs_panel(sheet: Sheet, selected: PersonId?) {
     return ui.panel("Heirs", () => ui.text(hint, style: muted))
   }
 
+  death = sheet.family.people.at(found.deceased).died
   ui.panel("Heirs of {sheet.family.name_of(found.deceased)}", () => {
-    heir_list(sheet, found, selected)
-    if not found.direct_line.is_empty() { direct_line_list(sheet, found) }
+    ui.row(gap: 1, () => {
+      status: Text = if death is some(date) {
+        "Died {date.text}"
+      } else {
+        "The date of death is missing."
+      }
+
+      ui.label(status, style: muted, width: :fill)
+      if found.is_provisional() { ui.label("provisional", style: doubt_style) }
+    })
+
+    if found.heirs.is_empty() {
+      ui.text(no_heir(death is not none, found.is_provisional()))
+    } else {
+      heir_list(sheet, found, selected)
+    }
+
+    if found.is_provisional() { to_check_list(sheet, found, selected) }
+    direct_line_list(sheet, found, death is not none)
   })
+}
+
+table no_heir(is_dated: Bool, is_provisional: Bool) -> Str {
+  false | _     => "No living collateral relative."
+  true  | false => "No collateral relative survived."
+  true  | true  => "No heir so far."
 }
 
 fn heir_list(sheet: Sheet, found: Succession, selected: PersonId?) {
   heirs = found.heirs
-  first = heirs.first() else return ui.text("No living collateral relative.")
-  ui.label("{heirs.size.with_noun("heir", "heirs")} at degree {found.paths[first].degree()}")
-  ui.scroll_list("heirs", heirs.size, height: :fixed(min(heirs.size, max_heir_rows)), at => {
+  ui.label("{heirs.size.with_noun("heir", "heirs")} at degree {found.paths[heirs[0]].degree()}")
+  max_rows = if found.is_provisional() { max_provisional_rows } else { max_heir_rows }
+  ui.scroll_list("heirs", heirs.size, height: :fixed(min(heirs.size, max_rows)), at => {
     heir = heirs[at]
     style = Style { ..heir_style, underline: heir == selected }
     heir_row(sheet.family.people.at(heir), found.paths[heir].line is :half_blood, style)
@@ -195,15 +237,52 @@ fn heir_row(heir: Person, is_half_blood: Bool, style: Style) {
   }))
 }
 
-fn direct_line_list(sheet: Sheet, found: Succession) {
-  people = found.direct_line
-  ui.label("Living in the direct line: {people.size}", style: muted)
-  ui.scroll_list("direct", people.size, height: :fixed(min(people.size, max_direct_rows)), at => {
-    person = people[at]
-    ui.row(gap: 1, () => {
-      listed_person("  ", sheet.family.people.at(person))
-      ui.label("{found.paths[person].degree()}°")
-    })
+fn to_check_list(sheet: Sheet, found: Succession, selected: PersonId?) {
+  people = found.to_check
+  ui.label("To check: {people.size}")
+  ui.scroll_list(
+    "to check",
+    people.size,
+    height: :fixed(min(people.size, max_provisional_rows)),
+    at => {
+      person = people[at]
+      relative_row(sheet, found, "? ", person, Style {
+        ..doubt_style,
+        underline: person == selected,
+      })
+    },
+  )
+}
+
+fn direct_line_list(sheet: Sheet, found: Succession, is_dated: Bool) {
+  (survivors, in_doubt) = (found.direct_line.size, found.direct_in_doubt.size)
+  count = survivors + in_doubt
+  if count == 0 { return }
+  if is_dated {
+    ui.text("Direct: {survivors} survived, {in_doubt} in doubt", style: muted)
+  } else {
+    ui.label("Living in the direct line: {count}", style: muted)
+  }
+
+  ui.scroll_list("direct", count, height: :fixed(min(count, max_direct_rows)), at => {
+    if at < survivors {
+      relative_row(sheet, found, "  ", found.direct_line[at])
+    } else {
+      relative_row(sheet, found, "? ", found.direct_in_doubt[at - survivors])
+    }
+  })
+}
+
+fn relative_row(
+  sheet: Sheet,
+  found: Succession,
+  mark: Str,
+  person: PersonId,
+  style: Style = Style {},
+) {
+  ui.row(gap: 1, () => {
+    listed_person(mark, sheet.family.people.at(person), style)
+    ui.label("{found.paths[person].degree()}°")
   })
 }
 

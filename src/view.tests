@@ -1,8 +1,10 @@
 import ./chart_file
 import ./chart { Chart, Name }
-import ./families { Link, Who, family_of, martin_family, named, tangle, with_dates }
+import ./families {
+  Life, Link, Who, family_of, martin_family, named, tangle, with_dates, with_lives,
+}
 import ./kinship { Path }
-import ./screens { down, end }
+import ./screens { down, end, panel }
 
 test "the chart marks the deceased, adoptions and births that are cut" {
   var screen = screens.open(family_of("Bo born Ann†; Bo full Eve; Cy simple Eve"))
@@ -39,17 +41,18 @@ fn heirs_of_ann(clauses: Str) -> screens.Screen {
 
 test "Enter shows the heirs, the degrees and the first heir's path" {
   var screen = heirs_of_ann(estate)
-  expect screen.press("").lines()[..15].join("\n") == """
+  expect screen.press("").lines()[..16].join("\n") == """
     ╭ Family chart: 8 people ───────────────────╮╭ Heirs of Ann ───────────────────╮
-    │Dad †                             1°       ││2 heirs at degree 2              │
-    │+ Mum                             1°       ││★ Bo                             │
-    │├─ Ann †                        ◆ deceased ││★ Cy                  half-blood │
-    │├─ Bo                           ★ 2°       ││Living in the direct line: 1     │
-    │└─ Di (cut) ↔                              ││  Mum                         1° │
-    │+ Eve                                      │╰─────────────────────────────────╯
-    │└─ Cy                           ★ 2° half  │╭ Bo ─────────────────────────────╮
-    │Zed                                        ││Degree 2: sibling, whole blood   │
-    │└─ Di (full) ↔                             ││    Ann †                        │
+    │Dad †                             1°       ││The date of death is missing.    │
+    │+ Mum                             1°       ││2 heirs at degree 2              │
+    │├─ Ann †                        ◆ deceased ││★ Bo                             │
+    │├─ Bo                           ★ 2°       ││★ Cy                  half-blood │
+    │└─ Di (cut) ↔                              ││Living in the direct line: 1     │
+    │+ Eve                                      ││  Mum                         1° │
+    │└─ Cy                           ★ 2° half  │╰─────────────────────────────────╯
+    │Zed                                        │╭ Bo ─────────────────────────────╮
+    │└─ Di (full) ↔                             ││Degree 2: sibling, whole blood   │
+    │                                           ││    Ann †                        │
     │                                           ││1 ↑ Dad †                        │
     │                                           ││2 ↓ Bo                           │
     │                                           ││1 up to the common ancestor,     │
@@ -110,24 +113,6 @@ test "a long name doesn't hide that a sibling is deceased, or is cut off" {
   expect rows.any(row => row.contains("Marie-Christine") and row.ends_with(" (cut) ↔"))
 }
 
-// Returns the lines of the panel whose title begins like this, without its scroll bar or its
-// padding.
-fn panel(text: Str, title: Str) -> List<Text> {
-  lines = text.lines()
-  top = lines.find_where(line => line.contains("╭ {title}")) else panic("no {title} in {text}")
-  first = lines[top].cut_text("╭ {title}").0.char_count() + 1
-  width = lines[top].char_list()[first..].find('╮') else panic("{title} has no corner")
-  var found = List<Text>()
-  for line in lines[top + 1..] {
-    cells = line.char_list()
-    if cells[first - 1] != '│' { break }
-    inside = cells[first..first + width].map(cell => "{cell}").join("").trim_suffix("┃")
-    if not inside.is_blank() { found.push(inside.words().list().join(" ")) }
-  }
-
-  found
-}
-
 fn check_chart_panel(text: Str, family: Chart, found: Succession) {
   rows = panel(text, "Family chart")
   expect rows.size == outline.Outline.new(family).rows.size
@@ -141,7 +126,14 @@ fn check_chart_panel(text: Str, family: Chart, found: Succession) {
       some(path) if not words.has("(cut)") => if person == found.deceased {
         "◆ deceased"
       } else {
-        star = if found.heirs.has(person) { "★ " } else { "" }
+        star = if found.heirs.has(person) {
+          "★ "
+        } else if found.to_check.has(person) {
+          "? "
+        } else {
+          ""
+        }
+
         "{star}{path.degree()}°{if path.line is :half_blood { " half" } else { "" }}"
       }
       else => ""
@@ -151,24 +143,47 @@ fn check_chart_panel(text: Str, family: Chart, found: Succession) {
   }
 }
 
+// The words for years are tested on fixed cases.
+fn listed(family: Chart, person: PersonId) -> Text {
+  family.name_of(person) + wording.life_marks(family.people.at(person))
+}
+
 fn check_heirs_panel(text: Str, family: Chart, found: Succession) {
-  var expected: List<Text> = match found.heirs {
-    [] => ["No living collateral relative."]
-    [only] => ["1 heir at degree {found.paths[only].degree()}"]
-    [.., last] => ["{found.heirs.size} heirs at degree {found.paths[last].degree()}"]
+  death = family.people.at(found.deceased).died
+  is_open = found.to_check.size > 0
+  var expected: List<Text> = match death {
+    some(date) => ["Died {date.text}{if is_open { " provisional" } else { "" }}"]
+    none => ["The date of death is missing."]
   }
 
-  for heir in found.heirs.first_items(max_heir_rows) {
+  expected.push(match found.heirs {
+    [] if death is none => "No living collateral relative."
+    [] => if is_open { "No heir so far." } else { "No collateral relative survived." }
+    [only] => "1 heir at degree {found.paths[only].degree()}"
+    [.., last] => "{found.heirs.size} heirs at degree {found.paths[last].degree()}"
+  })
+
+  for heir in found.heirs.first_items(if is_open { max_provisional_rows } else { max_heir_rows }) {
     blood = if found.paths[heir].line is :half_blood { " half-blood" } else { "" }
-    expected.push("★ {family.name_of(heir)}{blood}")
+    expected.push("★ {listed(family, heir)}{blood}")
   }
 
-  if found.direct_line.size > 0 {
-    expected.push("Living in the direct line: {found.direct_line.size}")
+  if is_open { expected.push("To check: {found.to_check.size}") }
+  for person in found.to_check.first_items(max_provisional_rows) {
+    expected.push("? {listed(family, person)} {found.paths[person].degree()}°")
   }
 
-  for person in found.direct_line.first_items(max_direct_rows) {
-    expected.push("{family.name_of(person)} {found.paths[person].degree()}°")
+  direct = found.direct_line + found.direct_in_doubt
+  if direct.size > 0 and death is none { expected.push("Living in the direct line: {direct.size}") }
+  if direct.size > 0 and death is not none {
+    expected.push(
+      "Direct: {found.direct_line.size} survived, {found.direct_in_doubt.size} in doubt"
+    )
+  }
+
+  for person in direct.first_items(max_direct_rows) {
+    mark = if found.direct_in_doubt.has(person) { "? " } else { "" }
+    expected.push("{mark}{listed(family, person)} {found.paths[person].degree()}°")
   }
 
   expect panel(text, "Heirs of {family.name_of(found.deceased)} ") == expected
@@ -221,6 +236,22 @@ test "the screen shows the degree, the blood, the path and the heirs that were f
   check_screen(family, "P{picked}")
 }
 
+test "with dates, it shows who is an heir, who is to check and who is in doubt" (
+  links: [Link; 12],
+  living: [Bool; 7],
+  lives: [Life; 7],
+) {
+  family = with_lives(tangle(links, living), lives)
+  var screen = screens.open(family, (140, 50))
+  for deceased in family.people.ids().filter(person => not family.is_living(person)) {
+    screen.app.select(deceased)
+    text = screen.press("\r")
+    found = heirs.succession(family, deceased)
+    check_chart_panel(text, family, found)
+    check_heirs_panel(text, family, found)
+  }
+}
+
 test "it does for distant cousins too, whom a generated chart is too small to hold" {
   var clauses = "Pa0† born Pop Pam; Pb0† born {each("Pop Pam", "Pop Pia")}"
   for n in 1..=5 {
@@ -232,7 +263,7 @@ test "it does for distant cousins too, whom a generated chart is too small to ho
 
 // Returns the chart's marks from top to bottom, without its guides or its names.
 fn marks_of(text: Str) -> List<Text> {
-  signs = ["†", "↔", "(simple)", "(full)", "(cut)", "◆", "deceased", "★", "half"]
+  signs = ["†", "↔", "(simple)", "(full)", "(cut)", "◆", "deceased", "★", "?", "half"]
   words = panel(text, "Family chart").flat_map(row => row.words().map(word => Text(word)))
   words.filter(word => signs.has(word) or word.ends_with("°"))
 }
@@ -241,11 +272,12 @@ fn marks_of(text: Str) -> List<Text> {
 test "long names and a narrow screen lose none of the chart's marks, whoever is selected" (
   links: [Link; 12],
   living: [Bool; 7],
+  lives: [Life; 7],
   picked: Who,
   name_sizes: [u8; 7],
   extra_columns: u8,
 ) {
-  var family = tangle(links, living)
+  var family = with_lives(tangle(links, living), lives)
   deceased = named(family, "P{picked}")
   family.set_living(deceased, false)
   var wide = screens.open(family, (140, 50))
@@ -295,4 +327,28 @@ test "the lists have years, and shorten half-blood before a name" {
   expect panel(screen.press("/cla\r\r"), "Heirs of").last_items(2)
     == ["★ Émile Martin 1980– half-blood", "★ Inès Garnier 1985–"]
   expect screen.press("r-Haddad\r").contains("★ Émile Martin-Haddad 1980– half")
+}
+
+test "at 80 by 24, full lists of long names keep their marks, and n scrolls to each person" {
+  long = "-Madeleine-de-la-Fontaine"
+  var clauses = "Ann born Dad{long} Mum†; Dad{long} born Pop†"
+  var lives = "Ann ..2020-03; Dad{long} ..2021"
+  for n in 0..12 {
+    clauses.add("; S{n.zero_pad(2)}{long} born Dad{long}")
+    lives.add("; S{n.zero_pad(2)}{long} <1950..{if n < 6 { "2021" } else { "<2020-06" }}")
+  }
+
+  var screen = screens.open(with_dates(family_of(clauses), lives))
+  text = screen.press("/ann\r\r")
+  for n in 0..12 {
+    (mark, ending) = if n < 6 { ("★", "<1950–2021 half") } else { ("?", "<1950–≤2020 2°") }
+    rows = panel(screen.press(if n == 0 { "" } else { "n" }), "Heirs of")
+    expect rows.any(
+      row => row.starts_with("{mark} S{n.zero_pad(2)}") and row.ends_with("… † {ending}")
+    )
+    expect rows[rows.size - 2].ends_with("… † –2021 1°") and rows.last() == "? Mum † 1°"
+    expect screen.press("").contains("Degree 2: sibling, half-blood")
+  }
+
+  expect panel(screen.press("/ann\r\r"), "Heirs of") == panel(text, "Heirs of")
 }
