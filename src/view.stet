@@ -307,6 +307,8 @@ fn explanation(sheet: Sheet, deceased: PersonId, person: PersonId) {
     sheet.path_to(person) else return ui.text("Not related to {sheet.family.name_of(deceased)}.")
 
   ui.text("Degree {path.degree()}: {wording.relation(path)}", style: Style { bold: true })
+  people = sheet.family.people
+  if wording.fate(people.at(person), people.at(deceased)) is some(sentence) { ui.text(sentence) }
   for at, line in wording.generations(sheet.family, path) {
     ui.text(line, style: Style { color: if at == path.top { :cyan } else { :usual } })
   }

@@ -3,6 +3,7 @@ import ./chart { Chart, Person, PersonId }
 import ./dates { Date }
 import ./kinship { Path }
 import ./outline
+import ./survival
 
 pub fn full_name(family: Chart, person: PersonId) -> Text {
   if family.is_living(person) { family.name_of(person) } else { "{family.name_of(person)} †" }
@@ -167,4 +168,45 @@ pub fn reasons(family: Chart, path: Path) -> List<Text> {
   }
 
   sentences
+}
+
+// Says how a relative fares in the two tests. Returns none if the deceased has no date of death.
+pub fn fate(relative: Person, deceased: Person) -> Text? {
+  death = try deceased.died
+  match survival.standing(relative, death) {
+    :survived => "Survived {deceased.name}."
+    :in_doubt =>
+      "In doubt: check the date of {loose_dates(relative, deceased, death).join(" and of ")}."
+    :out => "Out: {why_out(relative, death)}."
+  }
+}
+
+fn why_out(relative: Person, death: Date) -> Text {
+  if survival.born_in_time(relative, death) is :no {
+    return "born too late, over {survival.days_to_be_born} days after the death"
+  }
+
+  died = relative.died else panic("whoever didn't outlive the deceased has a date of death")
+  match died.is_by(death, days_after: -1) {
+    :yes => "died first"
+    :no => "died the same day"
+    :open => "died first or the same day"
+  }
+}
+
+// Names each date that leaves a test open by being more than one day.
+fn loose_dates(relative: Person, deceased: Person, death: Date) -> List<Text> {
+  var dates = List<(Text, Date?)>()
+  if survival.born_in_time(relative, death) is :open {
+    dates.push(("{relative.name}'s birth", relative.born))
+  }
+
+  if survival.outlived(relative, death) is :open {
+    dates.push(("{relative.name}'s death", relative.died))
+  }
+
+  dates.push(("{deceased.name}'s death", death))
+  dates
+    .filter(((_, known)) => not (known is some(date) and date.is_one_day()))
+    .map(((event, known)) => "{event} ({known?.text else "unknown"})")
 }

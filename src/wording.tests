@@ -81,3 +81,23 @@ test "a path has the years that are known" {
   expect generations(family, path)
     == ["    Ann † 1950–2020", "1 ↑ Dad", "2 ↓ Bo 1962– (simple adoption)"]
 }
+
+fn fate_of(life: Str, death: Str) -> Text? {
+  people = with_dates(family_of("Bo; Ann†"), "Bo {life}; Ann ..{death}").people.values
+  fate(people[0], people[1])
+}
+
+test fate_of {
+  "..2021", ""                      => none
+  "..", "2020-03-15"                => "Survived Ann."
+  "..2020-03-14", "2020-03-15"      => "Out: died first."
+  "..<2020-03-15", "2020-03-15"     => "Out: died first."
+  "..2020-03-15", "2020-03-15"      => "Out: died the same day."
+  "..<2020-03-16", "2020-03-15"     => "Out: died first or the same day."
+  "..2020-01-01", "2020"            => "Out: died first or the same day."
+  "2021-01-10..<2030", "2020-03-15" => "Out: born too late, over 300 days after the death."
+  "1950..2020", "2020-03-15"        => "In doubt: check the date of Bo's death (2020)."
+  "2021-01..2030", "2020-03-15"     => "In doubt: check the date of Bo's birth (2021-01)."
+  "..2020-12-31", "2020"            => "In doubt: check the date of Ann's death (2020)."
+  "2021..", "2020"                  => "In doubt: check the date of Bo's birth (2021) and of Ann's death (2020)."
+}

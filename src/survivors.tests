@@ -1,0 +1,188 @@
+// Types dates into the example chart at 80 by 24, and reads Claire's heirs back off the screen.
+import ./families { martin_family, with_dates }
+import ./screens { Screen, dating, panel }
+
+const emile = "★ Émile Martin half-blood"
+const ines = "★ Inès Garnier"
+
+fn undated_chart() -> Screen {
+  var screen = screens.open(martin_family())
+  _ = screen.press("/claire\r\r")
+  screen
+}
+
+// Claire died on 2020-03-15, and all of her dead relatives before that year.
+fn dated_chart() -> Screen {
+  martins = ["Marc", "Luc", "Jeanne", "Paul", "Henri"].map(name => "{name} Martin ..<2020")
+  others = "Anne Roux ..<2020; Odile Petit ..<2020; Claire Martin ..2020-03-15"
+  var screen = screens.open(with_dates(martin_family(), "{martins.join(";")}; {others}"))
+  _ = screen.press("/claire\r\r")
+  screen
+}
+
+fn Screen.date(edit self, name: Str, born: Str, died: Str) {
+  expect @press("/{name}\r{dating(born, died)}").contains("Recorded the dates of {name}")
+}
+
+fn Screen.answer(edit self) -> List<Text> { panel(@press(""), "Heirs of") }
+
+// Returns what a person's panel says, as one line.
+fn Screen.about(edit self, name: Str) -> Text { panel(@press("/{name}\r"), name).join(" ") }
+
+test "with no date of death the heirs are the living, whatever the others' dates" {
+  var screen = undated_chart()
+  expected: List<Text> = ["The date of death is missing.", "2 heirs at degree 3", emile, ines]
+  expect screen.answer() == expected
+  screen.date("Marc", "", "2021-06-01")
+  expect screen.answer() == expected
+}
+
+test "dead relatives with no dates are to check, and n goes through them after the heirs" {
+  var screen = undated_chart()
+  screen.date("Claire", "", "2020-03-15")
+  expect screen.answer().join("\n") == """
+    Died 2020-03-15 provisional
+    2 heirs at degree 3
+    ★ Émile Martin half-blood
+    ★ Inès Garnier
+    To check: 3
+    ? Luc Martin † 2°
+    ? Marc Martin † 2°
+    ? Jeanne Martin † 3°
+    Direct: 0 survived, 4 in doubt
+    ? Anne Roux † 1°
+    ? Paul Martin † 1°
+    """
+
+  _ = screen.press("/émile\r")
+  for name in ["Inès", "Luc", "Marc", "Jeanne", "Émile"] {
+    _ = screen.press("n")
+    expect screen.selected_name().starts_with("{name} ")
+  }
+
+  expect screen.about("Marc").contains("In doubt: check the date of Marc Martin's death (unknown).")
+  _ = screen.press("\t\t\t{screens.end}")
+  expect screen.answer().last_items(2) == ["? Henri Martin † 2°", "? Odile Petit † 2°"]
+}
+
+test "once they're dated, nothing is provisional" {
+  var screen = dated_chart()
+  expect screen.answer() == ["Died 2020-03-15", "2 heirs at degree 3", emile, ines]
+  expect screen.about("Marc")
+    .starts_with("Died <2020 Degree 2: sibling, whole blood Out: died first.")
+}
+
+test "an heir who has died since keeps their dagger, and has heirs of their own" {
+  var screen = dated_chart()
+  screen.date("Marc", "1950", "2021-06-01")
+  expect screen.answer() == ["Died 2020-03-15", "1 heir at degree 2", "★ Marc Martin † 1950–2021"]
+  expect screen.about("Marc").contains("Survived Claire Martin.")
+  _ = screen.press("\r")
+  expect screen.answer() == [
+    "Died 2021-06-01",
+    "1 heir at degree 3",
+    emile,
+    "Direct: 1 survived, 0 in doubt",
+    "Inès Garnier 1°",
+  ]
+
+  _ = screen.press("/claire\r\r")
+  screen.date("Luc Martin", "", "2022")
+  screen.date("Paul", "", "2020-04")
+  expect screen.answer().join("\n") == """
+    Died 2020-03-15
+    2 heirs at degree 2
+    ★ Luc Martin † –2022 half-blood
+    ★ Marc Martin † 1950–2021
+    Direct: 1 survived, 0 in doubt
+    Paul Martin † –2020 1°
+    """
+  expect screen.about("Denis").starts_with("Not related to Claire Martin.")
+}
+
+// What the dates make of Marc, when Claire and he died on these days.
+fn marc_after(claire: Str, marc: Str) -> Str {
+  var screen = dated_chart()
+  screen.date("Claire", "", claire)
+  screen.date("Marc", "", marc)
+  rows = screen.answer()
+    .map(row => if row.contains("Marc Martin †") { "{row.cut(' ').0} Marc" } else { row })
+  nephews: List<Text> = ["2 heirs at degree 3", emile, ines]
+  if rows == ["Died {claire}", "1 heir at degree 2", "★ Marc"] { return "only heir" }
+  if rows == ["Died {claire}"] + nephews { return "out" }
+  expect rows == ["Died {claire} provisional"] + nephews + ["To check: 1", "? Marc"]
+  "to check"
+}
+
+test marc_after {
+  "2020-03-15", "2020-03-16"  => "only heir"
+  "2020-03-15", "2020-04"     => "only heir"
+  "2020-03-15", "2020-03-15"  => "out"
+  "2020-03-15", "<2020-03-16" => "out"
+  "2020-03-15", "2020-03"     => "to check"
+  "2020-03-15", "2020"        => "to check"
+  "2020-03-15", "<2020-03-17" => "to check"
+  "2020", "2020-01-01"        => "out"
+  "2020", "2020-12-31"        => "to check"
+  "2020", "2021"              => "only heir"
+}
+
+test "the same day isn't later, and a child born within 300 days inherits" {
+  var screen = dated_chart()
+  screen.date("Luc Martin", "", "2020-03-15")
+  expect screen.about("Luc Martin").contains("Out: died the same day.")
+  screen.date("Émile", "2021-01-09", "")
+  expect screen.answer()
+    == ["Died 2020-03-15", "2 heirs at degree 3", "★ Émile Martin 2021– half-blood", ines]
+
+  screen.date("Émile", "2021-01-10", "")
+  expect screen.answer() == ["Died 2020-03-15", "1 heir at degree 3", ines]
+  expect screen.about("Émile").contains("Out: born too late")
+
+  screen.date("Émile", "2021-01", "")
+  expect screen.answer() == [
+    "Died 2020-03-15 provisional",
+    "1 heir at degree 3",
+    ines,
+    "To check: 1",
+    "? Émile Martin 2021– 3°",
+  ]
+  expect screen.about("Émile").contains("check the date of Émile Martin's birth (2021-01).")
+}
+
+test "someone further than the heirs is only to check once there's no heir" {
+  var screen = dated_chart()
+  _ = screen.press("/hugo\rl")
+  expect screen.answer() == ["Died 2020-03-15", "2 heirs at degree 3", emile, ines]
+
+  _ = screen.press("/émile\rl/inès\rl")
+  nephews: List<Text> = ["? Émile Martin † 3°", "? Inès Garnier † 3°"]
+  expect screen.answer()
+    == ["Died 2020-03-15 provisional", "No heir so far.", "To check: 3"]
+      + nephews
+      + ["? Hugo Lambert † 4°"]
+
+  screen.date("Hugo", "", "2024")
+  expect screen.answer()
+    == [
+      "Died 2020-03-15 provisional",
+      "1 heir at degree 4",
+      "★ Hugo Lambert † –2024",
+      "To check: 2",
+    ] + nephews
+}
+
+test "doubt in the direct line doesn't make the answer provisional" {
+  var screen = dated_chart()
+  screen.date("Paul", "", "")
+  screen.date("Odile", "", "2021")
+  expect screen.answer() == [
+    "Died 2020-03-15",
+    "2 heirs at degree 3",
+    emile,
+    ines,
+    "Direct: 1 survived, 1 in doubt",
+    "Odile Petit † –2021 2°",
+    "? Paul Martin † 1°",
+  ]
+}
