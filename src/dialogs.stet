@@ -10,23 +10,26 @@ const width: ui.Length = :fixed(72)
 const list_height: ui.Length = :fixed(8)
 const warning = Style { color: :yellow, bold: true }
 
+// Any more lines would hide the warning that the chart isn't saved, at 80 by 24.
 const help = """
   ↑ ↓    select a person        /    jump to a name
-  Enter  show their heirs       n    go to the next heir
+  Enter  show their heirs       n    next heir, or one to check
   Tab    scroll another panel   o    go to their other place (↔)
   a      add a person           l    mark as living or deceased
   c      record a child         b    record a birth parent
   s      a simple adoption      f    a full adoption
   r      rename                 u    unlink from a parent
   e      edit their dates       d    delete
-  q      quit
+  b, s and f give a parent.     q    quit
 
-  b, s and f give the selected person a parent.
+  † deceased     ◆ the person picked   + the other parent of those below
+  ★ an heir      3° the degree         half half-blood     ? in doubt
+  (cut) a birth that a full adoption has cut    ≤ in that year or before
 
-  †      deceased               +    the other parent of those below
-  ◆      the person picked      ★    an heir
-  3°     the degree             half half-blood
-  (cut)  a birth that a full adoption has cut
+  A date is 2020, 2020-03 or 2020-03-15, and <2020 is any day before it.
+  A survivor is living or died on a later day, and was born no more than
+  300 days after the death. If the dates can't tell, they're in doubt. If
+  they could be an heir, they're to check, and the answer is provisional.
   """
 
 pub fn show(edit app: App) {
@@ -111,7 +114,7 @@ fn unlink_dialog(edit app: App, child: PersonId) {
 }
 
 fn help_dialog(edit app: App) {
-  ui.dialog("help", "Help", width: width, () => {
+  ui.dialog("help", "Help", width: :fixed(78), () => {
     ui.text(help)
     hint_line([("Esc", "close")])
     if ui.is_pressed(:escape) or ui.is_pressed(:char('?')) { app.close() }

@@ -125,6 +125,15 @@ test "? explains the marks, and the keys fit on the screen" {
   expect text.contains("e dates") and not text.contains("…")
 }
 
+test "the help explains dates, and all of it fits at 80 by 24" {
+  var screen = screens.open(Chart.new())
+  text = screen.press("?")
+  expect help.lines().all(line => text.contains(line)) and text.contains("Esc close")
+  expect ["edit their dates", "300 days", "in doubt", "to check", "provisional"].all(
+    words => text.contains(words)
+  )
+}
+
 test "a pasted zero-width space isn't a name" {
   var screen = screens.open(martin_family())
   pasted = "\x1b[200~\u{200b}\x1b[201~"

@@ -3,6 +3,8 @@ import sockets { FakeSignals }
 import system { FakeDisk, FakeEnv, FakeLog, FakeStdin, FakeStdout }
 import unix { FakeTerminal }
 import ./families { family_of }
+import ./screens { dating }
+import ./wording
 
 with Env = FakeEnv { vars: Map(), arguments: ["family.json"] },
   Fs, Disk = FakeDisk.new(),
@@ -32,6 +34,26 @@ test "a chart reopens as it was left" {
   Stdin.after(1s, "/ann\rfCy\rq")
   expect main() == 0
   expect Fs.files["family.json"] == chart_file.encode(family_of("Ann born Bo; Ann full Cy"))
+}
+
+test "dates reopen as they were typed" {
+  run_as_written()
+  Stdin.after(1s, "aHugo\r{dating("1962", "<2020-03")}aHugo\r{dating("2000-02-29", "")}q")
+  expect main() == 0
+  Stdin.after(1s, "aAnn\rq")
+  expect main() == 0 and Stdout.out.contains("Born 1962, died <2020-03")
+  people = chart_file.decode(Fs.files["family.json"]).people.values
+  expect people.filter_map(person => wording.whole_dates(person))
+    == ["Born 1962, died <2020-03", "Born 2000-02-29"]
+}
+
+test "a file in which a living person has a date of death is refused, and left alone" {
+  run_as_written()
+  saved = `{"people":[{"id":1,"name":"Hugo","is_living":true,"died":"2020"}]}`
+  Fs.files["family.json"] = copy saved.bytes
+  expect main() == 1 and Fs.files["family.json"] == saved
+  expect Log.lines.last()
+    == "kinship: can't open the chart: person 1: nobody with a date of death can be living"
 }
 
 test "only looking doesn't write the file" {

@@ -85,6 +85,7 @@ fn main() {
 
   io.save("family.json", village())
   run_editor([("/p0\r\r", "1 heir at degree 2"), ("l", "at degree 4")])
+  run_editor([("/p0\re1950\t2020-03\r\r", "provisional"), ("e\t2021\r", "Survived P0.")])
 
   close_terminal_with_unsaved_edit()
   io.rename("kinship-unsaved-1.json", "family.json")
