@@ -15,6 +15,13 @@ pub spec fn Date.allows(self, day: Int) -> Bool {
   day <= @last and if @first is some(first) { first <= day } else { true }
 }
 
+// Returns the first day of this date, or if it has none, one that's no later than the given day.
+pub spec fn Date.early_day(self, limit: Int) -> Int {
+  claim @allows(result)
+
+  if @first is some(first) { first } else { min(@last, limit) }
+}
+
 pub fn Date.is_one_day(self) -> Bool { @first == @last }
 
 // Each message follows the words for a date, such as "the birth".
@@ -79,6 +86,9 @@ pub fn Date.is_by(self, other: Date, days_after: i16 = 0) -> Answer {
     }
   }
 
+  // The days that are furthest apart, one way and then the other, settle it.
+  prove @allows(@last) and other.allows(other.early_day(@last - days_after - 1))
+  prove @allows(@early_day(other.last + days_after)) and other.allows(other.last)
   if other.first is some(first) and @last <= first + days_after { return :yes }
   if @first is some(first) and first > other.last + days_after { return :no }
   :open

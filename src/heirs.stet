@@ -99,6 +99,80 @@ pub fn succession(family: Chart, deceased: PersonId) -> Succession {
   }
 }
 
+// The days on which everyone was really born, and really died.
+pub spec data Days { born: Map<PersonId, Int>, died: Map<PersonId, Int> }
+
+// Whether the chart's dates could stand for these days.
+pub spec fn Days.fit(self, family: Chart) -> Bool {
+  every id: PersonId {
+    if family.people.get(id) is some(person) {
+      @born.get(id) is some(born_on)
+        and survival.may_be(person.born, born_on)
+        and @died.get(id) is some(died_on)
+        and survival.may_be(person.died, died_on)
+    }
+  }
+}
+
+// Whether this is a collateral who passes both tests on these days.
+pub spec fn Days.favor(self, family: Chart, found: Succession, person: PersonId) -> Bool {
+  is_collateral(found.paths, person)
+    and family.people.get(person) is some(relative)
+    and @died.get(found.deceased) is some(death_on)
+    and @died.get(person) is some(died_on)
+    and @born.get(person) is some(born_on)
+    and survival.outlives(relative, died_on, death_on)
+    and survival.is_born_in_time(relative, born_on, death_on)
+}
+
+pub spec fn Days.make_heir(self, family: Chart, found: Succession, person: PersonId) -> Bool {
+  @favor(family, found, person) and every other: PersonId {
+    if @favor(family, found, other) { found.paths[person].degree() <= found.paths[other].degree() }
+  }
+}
+
+// Whichever days the dates stand for, anyone who would then be an heir is listed. With nobody to
+// check, the heirs are certain.
+pub proof fn no_true_heir_is_missed(
+  family: Chart,
+  found: Succession,
+  days: Days,
+  person: PersonId,
+) {
+  require found.is_right_for(family) and days.fit(family)
+  require family.people.get(found.deceased) is some(dead) and dead.died is not none
+  claim if days.make_heir(family, found, person) {
+    found.heirs.has(person) or found.to_check.has(person)
+  }
+
+  claim if found.to_check.is_empty() {
+    found.heirs.has(person) == days.make_heir(family, found, person)
+  }
+
+  close_family_is_no_heir(family, found, found.deceased)
+  prove not is_collateral(found.paths, found.deceased) by {
+    prove kinship.connects(
+      family,
+      kinship.Path { people: [found.deceased], top: 0, line: :direct },
+      found.deceased,
+      found.deceased,
+    )
+  }
+
+  prove every other: PersonId {
+    if is_collateral(found.paths, other) and stands(family, found.deceased, other, :survived) {
+      days.favor(family, found, other)
+    }
+  }
+
+  prove every other: PersonId {
+    if days.favor(family, found, other) {
+      stands(family, found.deceased, other, :survived)
+        or stands(family, found.deceased, other, :in_doubt)
+    }
+  }
+}
+
 // A brother or sister who survived is never passed over, unless an adoption has also put them in
 // the direct line.
 pub proof fn siblings_inherit(

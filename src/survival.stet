@@ -37,6 +37,16 @@ pub fn outlived(relative: Person, death: Date) -> Answer {
     }
   }
 
+  prove death.allows(death.last)
+  prove if relative.died is some(date) {
+    may_be(date, date.last)
+  } else {
+    may_be(relative.died, death.last)
+      and may_be(relative.died, death.last + 1)
+      and outlives(relative, death.last + 1, death.last)
+      and outlives(relative, death.last, death.last) == relative.is_living
+  }
+
   if relative.is_living { return :yes }
   died = relative.died else return :open
   match died.is_by(death) {
@@ -64,6 +74,7 @@ pub fn born_in_time(relative: Person, death: Date) -> Answer {
     }
   }
 
+  prove death.allows(death.last) and may_be(relative.born, relative.born?.last else 0)
   born = relative.born else return :yes
   born.is_by(death, days_after: days_to_be_born)
 }
