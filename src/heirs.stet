@@ -149,16 +149,6 @@ pub proof fn no_true_heir_is_missed(
     found.heirs.has(person) == days.make_heir(family, found, person)
   }
 
-  close_family_is_no_heir(family, found, found.deceased)
-  prove not is_collateral(found.paths, found.deceased) by {
-    prove kinship.connects(
-      family,
-      kinship.Path { people: [found.deceased], top: 0, line: :direct },
-      found.deceased,
-      found.deceased,
-    )
-  }
-
   prove every other: PersonId {
     if is_collateral(found.paths, other) and stands(family, found.deceased, other, :survived) {
       days.favor(family, found, other)
