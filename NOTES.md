@@ -37,7 +37,7 @@
 - A search lists those of the same name first, then those whose name is alike, and then its other matches. The jump starts on the first.
 - When choosing a child, a parent or an adopter, a name that's like anyone's starts with no row chosen. The first ↓ chooses the first such person, the first ↑ chooses "New person", and a click chooses its row. Changing the text forgets the choice. Any other name is a new person unless a match is chosen.
 - A typed name of only spaces and invisible characters, control characters among them, counts as nothing typed. A saved chart may still have one, and renaming that person starts from an empty field.
-- A name that's too long for its row, on the chart or in a list, is shortened, and its marks and years are kept.
+- A name that's too long for its row, on the chart or in a list, is shortened, and its marks and years are kept. Beside years, "half-blood" becomes "half" before an heir's name is shortened.
 - The picked person is dropped if they're marked as living or deleted, and isn't saved.
 - An empty file is a new chart, and a missing one isn't created until the first edit.
 - At the end, the last try at the chart's own file waits at most 2 seconds, and a further signal doesn't stop it or the rescue.

@@ -149,6 +149,7 @@ pub proof fn no_true_heir_is_missed(
     found.heirs.has(person) == days.make_heir(family, found, person)
   }
 
+  // On any such days, the survivors pass both tests, and those who are out don't.
   prove every other: PersonId {
     if is_collateral(found.paths, other) and stands(family, found.deceased, other, :survived) {
       days.favor(family, found, other)
