@@ -13,6 +13,8 @@
 10. A rescue never overwrites a file.
 11. Whichever days the dates stand for, anyone whom the two tests would then make an heir is listed, as an heir or to check. With nobody to check, the heirs are certain.
 12. Nobody is living with a date of death, or certainly dead before their birth.
+13. A merge keeps every link and date of both entries, and changes nothing else.
+14. A merge that's refused or cancelled changes nothing.
 
 ## Other rules
 - Heirs are collateral only. Ancestors and descendants are listed apart, under the heirs: the living if there's no date of death, and otherwise the survivors and then those in doubt.
@@ -31,14 +33,17 @@
 - Half-blood relatives rank with whole-blood ones of the same degree. The mark doesn't change who is an heir.
 - Adoptive parents count toward whole blood, and birth parents who are cut off don't.
 - A child has at most two birth parents, and any number of adoptive ones. Recording the other kind of adoption by the same parent converts it.
-- A birth that's cut still counts when a link is refused for making someone their own ancestor.
+- A birth that's cut still counts when a link or a merge is refused for making someone their own ancestor.
 - New people are living. Names needn't be unique, and people are listed alphabetically.
 - Two names are the *same* if they differ only in case, spacing or invisible characters. They're *alike* if they have the same letters and digits in the same order, ignoring case and accents. Any mark that takes no room of its own counts as an accent, and the Turkish ı and İ count as i. Names with no letters or digits, such as "?", are all alike.
 - A search lists those of the same name first, then those whose name is alike, and then its other matches. The jump starts on the first.
 - When choosing a child, a parent or an adopter, a name that's like anyone's starts with no row chosen. The first ↓ chooses the first such person, the first ↑ chooses "New person", and a click chooses its row. Changing the text forgets the choice. Any other name is a new person unless a match is chosen.
 - A typed name of only spaces and invisible characters, control characters among them, counts as nothing typed. A saved chart may still have one, and renaming that person starts from an empty field.
 - A name that's too long for its row, on the chart or in a list, is shortened, and its marks and years are kept. Beside years, "half-blood" becomes "half" before an heir's name is shortened.
-- The picked person is dropped if they're marked as living or deleted, and isn't saved.
+- A merge is refused if the entries have more than two birth parents between them, two dates of birth or of death that aren't typed the same, or a simple and a full adoption by one parent or of one child. Rules 5 and 12 refuse two more: an entry with its own ancestor, and one's birth with a death of the other's that's certainly earlier. The refusal comes at `y`, and gives the first of these reasons that applies.
+- A link that both merged entries had is kept once, so a child who was born to both is left with one birth parent. A birth and an adoption are different links, and both are kept.
+- The list of entries to merge is the jump's without the selected one, so it starts on the first match even among namesakes. At the question, `n` cancels as Esc does.
+- The picked person is dropped if they're marked as living or deleted, and isn't saved. If they're merged into another entry, that one is picked.
 - An empty file is a new chart, and a missing one isn't created until the first edit.
 - At the end, the last try at the chart's own file waits at most 2 seconds, and a further signal doesn't stop it or the rescue.
 - A rescue file has the permissions of any new file, and not the chart's.
