@@ -1,5 +1,5 @@
 // The people on a chart, their births and adoptions, and which of those tie a child to a parent.
-part proofs/chart
+part merging, proofs/chart
 
 import idmap { Id, IdMap, ManyToMany }
 import text_search
@@ -20,6 +20,11 @@ pub table Refusal   | message: Str {
   already_recorded  | "that's already on the chart"
   living_but_died   | "nobody with a date of death can be living"
   died_before_birth | "the death is before the birth"
+  different_parents | "they have more than two birth parents between them"
+  different_births  | "their dates of birth aren't typed the same"
+  different_deaths  | "their dates of death aren't typed the same"
+  adopted_both_ways | "their adoptions by the same parent differ, simple and full"
+  adopts_both_ways  | "their adoptions of the same child differ, simple and full"
 }
 
 // Each link has the child on its left and the parent on its right. One pair can have both a birth
