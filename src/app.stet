@@ -13,6 +13,7 @@ pub type Notice = done(Text) | refused(Text)
 // Why the user is asked to choose a person.
 pub type Purpose =
   | jump
+  | duplicate_of(PersonId)
   | birth_parent_of(PersonId)
   | child_of(PersonId)
   // This follows `child_of`, since children with one parent each would all be of half blood.
@@ -27,6 +28,7 @@ pub type Dialog =
   | rename(PersonId)
   | dates(PersonId)
   | delete(PersonId)
+  | merge(kept: PersonId, duplicate: PersonId)
   | unlink(PersonId)
   | help
 
@@ -113,8 +115,8 @@ pub fn App.close(edit self) {
 
 // Lists the choices for the text that has been typed.
 pub fn App.search(edit self, purpose: Purpose) {
-  // No row starts out chosen for a name that's like that of anyone on the chart.
-  claim if purpose is not :jump and @typed_name() is some(name) {
+  // No row starts out chosen for a link to a name that's like that of anyone on the chart.
+  claim if purpose is not (:jump | :duplicate_of(_)) and @typed_name() is some(name) {
     @highlighted is none or every person: PersonId {
       not (@sheet.family.people.has(person)
         and directory.is_alike(name, @sheet.family.name_of(person)))
@@ -122,8 +124,9 @@ pub fn App.search(edit self, purpose: Purpose) {
   }
 
   @highlighted = 0
-  if purpose is :jump {
-    @choices = @sheet.directory.matches(@typed).map(person => Choice.existing(person))
+  if purpose is :jump | :duplicate_of(_) {
+    others = @sheet.directory.matches(@typed).filter(person => purpose != :duplicate_of(person))
+    @choices = others.map(person => Choice.existing(person))
     return
   }
 
@@ -154,6 +157,7 @@ pub fn App.choose(edit self, purpose: Purpose) {
 
   match purpose {
     :jump => @select(chosen)
+    :duplicate_of(kept) => @open(:merge(kept, chosen))
     :birth_parent_of(child) | :second_parent(child, _) => @record_birth(family, child, chosen)
     :adopter_of(child, kind) => @record_adoption(family, child, chosen, kind)
     :child_of(parent) => {
@@ -235,6 +239,22 @@ pub fn App.delete(edit self, person: PersonId) {
   @change_to(family, none, "Deleted {@sheet.family.name_of(person)}.")
 }
 
+pub fn App.merge(edit self, kept: PersonId, duplicate: PersonId) {
+  var family = copy @sheet.family
+  family.merge(kept, duplicate) catch refusal {
+    @notice = :refused("Not merged: {refusal.message}.")
+    return @close()
+  }
+
+  message = "Merged {@sheet.family.name_of(duplicate)} into {family.name_of(kept)}."
+  @change_to(
+    family,
+    kept,
+    message,
+    new_pick: if @sheet.picked() == duplicate { kept } else { none },
+  )
+}
+
 // Returns each birth and adoption of this child, with its parent.
 pub fn App.links_of(self, child: PersonId) -> List<(Descent, PersonId)> {
   outline.origins(@sheet.family, child).flat_map(((descent, parents)) => {
@@ -256,8 +276,14 @@ pub fn App.unlink(edit self, child: PersonId) {
 }
 
 // Every edit ends here. With nobody to select, the selection stays as near as it can.
-fn App.change_to(edit self, take family: Chart, selected: PersonId?, take message: Text) {
-  @sheet = Frozen.of(Sheet.new(family, @sheet.picked()))
+fn App.change_to(
+  edit self,
+  take family: Chart,
+  selected: PersonId?,
+  take message: Text,
+  new_pick: PersonId? = none,
+) {
+  @sheet = Frozen.of(Sheet.new(family, new_pick else @sheet.picked()))
   @revision += 1
   @row = min(@row, max(@sheet.outline.rows.size - 1, 0))
   if selected is some(person) and @selected() != person { @select(person) }

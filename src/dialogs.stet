@@ -19,8 +19,8 @@ const help = """
   c      record a child         b    record a birth parent
   s      a simple adoption      f    a full adoption
   r      rename                 u    unlink from a parent
-  e      edit their dates       d    delete
-  b, s and f give a parent.     q    quit
+  e      edit their dates       m    merge another entry into theirs
+  b, s and f give a parent.     d    delete          q    quit
 
   † deceased     ◆ the person picked   + the other parent of those below
   ★ an heir      3° the degree         half half-blood     ? in doubt
@@ -40,6 +40,7 @@ pub fn show(edit app: App) {
     :rename(person) => if name_dialog(edit app, "Rename") { app.rename(person) }
     :dates(person) => dates_dialog(edit app, person)
     :delete(person) => delete_dialog(edit app, person)
+    :merge(kept, duplicate) => merge_dialog(edit app, kept, duplicate)
     :unlink(child) => unlink_dialog(edit app, child)
     :help => help_dialog(edit app)
   }
@@ -86,6 +87,19 @@ fn delete_dialog(edit app: App, person: PersonId) {
     ui.text("Their links to parents and to children go too. This can't be undone.")
     hint_line([("y", "delete"), ("Esc", "keep")])
     if ui.is_pressed(:char('y')) { app.delete(person) }
+    if ui.is_pressed(:escape) or ui.is_pressed(:char('n')) { app.close() }
+  })
+}
+
+fn merge_dialog(edit app: App, kept: PersonId, duplicate: PersonId) {
+  sheet = app.sheet
+  ui.dialog("merge", "Merge these two entries?", width: width, () => {
+    ui.text("This one stays, with the links and dates of both:", style: warning)
+    choice_line(sheet.family, :existing(kept))
+    ui.text("This one goes, and that can't be undone:", style: warning)
+    choice_line(sheet.family, :existing(duplicate))
+    hint_line([("y", "merge"), ("Esc", "cancel")])
+    if ui.is_pressed(:char('y')) { app.merge(kept, duplicate) }
     if ui.is_pressed(:escape) or ui.is_pressed(:char('n')) { app.close() }
   })
 }
@@ -177,6 +191,7 @@ fn choice_line(family: Chart, choice: Choice) {
 fn question(family: Chart, purpose: Purpose) -> Text {
   match purpose {
     :jump => "Jump to"
+    :duplicate_of(person) => "Which other entry is {family.name_of(person)}?"
     :birth_parent_of(child) => "Birth parent of {family.name_of(child)}"
     :child_of(parent) => "Child born to {family.name_of(parent)}"
     :second_parent(child, _) => "Other birth parent of {family.name_of(child)}"

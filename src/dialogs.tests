@@ -134,6 +134,11 @@ test "the help explains dates, and all of it fits at 80 by 24" {
   )
 }
 
+test "the help lists m" {
+  var screen = screens.open(Chart.new())
+  expect screen.press("?").contains("m    merge another entry into theirs")
+}
+
 test "a pasted zero-width space isn't a name" {
   var screen = screens.open(martin_family())
   pasted = "\x1b[200~\u{200b}\x1b[201~"

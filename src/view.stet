@@ -104,6 +104,7 @@ fn person_keys(edit app: App, person: PersonId) {
   if ui.is_pressed(:char('e')) { app.open(:dates(person)) }
   if ui.is_pressed(:char('r')) { app.open(:rename(person)) }
   if ui.is_pressed(:char('d')) { app.open(:delete(person)) }
+  if ui.is_pressed(:char('m')) { app.open(:choose(:duplicate_of(person))) }
 }
 
 fn chart_panel(edit app: App) {
