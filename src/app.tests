@@ -14,9 +14,10 @@ type Action =
   | child(parent: Who, child: Who, second_parent: Who?)
   | adopt(child: Who, parent: Who, Adoption)
   | unlink(child: Who, nth: Who)
+  | merge(kept: Who, duplicate: Who, is_confirmed: Bool)
   | cancel(Who, dialog: Cancelled)
 
-type Cancelled = Int where 0 <= it < 8
+type Cancelled = Int where 0 <= it < 9
 
 // Links are keyed by the child and then the parent.
 data Model {
@@ -92,16 +93,48 @@ fn Model.unlink(edit self, child: Int, nth: Int) {
   }
 }
 
+fn is_backwards(born: dates.Date?, died: dates.Date?) -> Bool {
+  born?.first is some(earliest) and died?.last is some(latest) and latest < earliest
+}
+
 // Returns the keys, which end with Esc if the dates are to be refused.
 fn Model.set_dates(edit self, who: Int, birth: Str, death: Str) -> Text {
   (born, died) = (dates.parse(birth), dates.parse(death))
-  if born?.first is some(earliest) and died?.last is some(latest) and latest < earliest {
-    return dating(birth, death) + escape
-  }
+  if is_backwards(born, died) { return dating(birth, death) + escape }
 
   @people[who] = Person { ..@people[who], born, died }
   if death != "" { @people[who].is_living = false }
   dating(birth, death)
+}
+
+fn renumbered(link: (Int, Int), from: Int, to: Int) -> (Int, Int) {
+  (if link.0 == from { to } else { link.0 }, if link.1 == from { to } else { link.1 })
+}
+
+// Writes one number for the other everywhere. Returns none if that makes a chart that disagrees
+// with itself, or can't be.
+fn Model.merged(self, kept: Int, duplicate: Int) -> Model? {
+  var after = Model { people: @people, picked: if @picked == duplicate { kept } else { @picked } }
+  for link in @births { after.births.add(renumbered(link, duplicate, kept)) }
+  for link, kind in @adoptions {
+    if after.adoptions.get_or_insert(renumbered(link, duplicate, kept), kind) != kind {
+      return none
+    }
+  }
+
+  both = [@people[kept], @people[duplicate]]
+  births = Set.of(both.filter_map(person => person.born.map(date => Text(date.text)))).keys()
+  deaths = Set.of(both.filter_map(person => person.died.map(date => Text(date.text)))).keys()
+  if births.size > 1 or deaths.size > 1 or after.birth_parents(kept).size > 2 { return none }
+  (born, died) = (dates.parse(births.join("")), dates.parse(deaths.join("")))
+  if is_backwards(born, died) or @descends(kept, duplicate) or @descends(duplicate, kept) {
+    return none
+  }
+
+  _ = after.people.swap_remove(duplicate)
+  is_living = both.all(person => person.is_living)
+  after.people[kept] = Person { name: @people[kept].name, is_living, born, died }
+  after
 }
 
 // Takes the action, and returns the keys that do the same in the editor. An action on someone who
@@ -110,7 +143,7 @@ fn Model.apply(edit self, action: Action) -> Text {
   who = match action {
     :rename(who) | :toggle_living(who) | :delete(who) | :pick(who) => who
     :birth_parent(who, _) | :child(who, _, _) | :adopt(who, _, _) => who
-    :date(who, _) | :unlink(who, _) | :cancel(who, _) => who
+    :date(who, _) | :unlink(who, _) | :merge(who, _, _) | :cancel(who, _) => who
   }
 
   if not @people.has(who) {
@@ -177,7 +210,14 @@ fn Model.apply(edit self, action: Action) -> Text {
       @unlink(who, nth)
       "u{down.repeat(nth)}\r{if has_links { "" } else { escape }}"
     }
-    :cancel(_, dialog) => "{["a", "r", "d", "b", "c", "f", "u", "e"][dialog]}P9{escape}"
+    // Nobody is listed, so Enter leaves the list open.
+    :merge(_, duplicate, _) if duplicate == who or not @people.has(duplicate) =>
+      "mp{duplicate}\r{escape}"
+    :merge(_, duplicate, is_confirmed) => {
+      if is_confirmed and @merged(who, duplicate) is some(after) { self = after }
+      "mp{duplicate}\r{if is_confirmed { "y" } else { escape }}"
+    }
+    :cancel(_, dialog) => "{["a", "r", "d", "b", "c", "f", "u", "e", "m"][dialog]}P9{escape}"
   }
 
   jump + keys
@@ -208,6 +248,19 @@ test "it does on a chart with dates too" (
   actions: [Action; 12],
 ) {
   check_against_model(with_lives(tangle(links, living), lives), actions)
+}
+
+// Most generated dates differ, so only two people get theirs, and only one date each.
+test "merging everyone into one person, in turn, does just what the model does" (
+  links: [Link; 10],
+  living: [Bool; 7],
+  life: Life,
+  kept: Who,
+  picked: Who,
+) {
+  dated: List<Action> = [:date(0, Life { ..life, died: 0 }), :date(1, Life { ..life, born: 0 })]
+  merges = List.filled_by(7, duplicate => Action.merge(kept, Who(duplicate), true))
+  check_against_model(tangle(links, living), dated + [Action.pick(picked)] + merges)
 }
 
 test "correcting the name of a deceased sibling doesn't make them an heir" {

@@ -1,4 +1,5 @@
 // Types generated names into the editor, each in one of the many ways that it can be written.
+import ./app { Dialog }
 import ./chart { Chart, Name, Person }
 import ./chart_file
 import ./families { family_of }
@@ -205,17 +206,17 @@ const unseen = " \u{a0}\u{3000}\u{ad}\u{34f}\u{200b}\u{200d}\u{200e}\u{202e}\u{2
   + "\u{115f}\u{3164}\u{fe0f}\u{e0041}\u{fff9}\u{7}\u{9b}\u{2800}"
 
 // Pastes the text into the dialog that these keys open, presses Enter, and returns what came of it.
-fn outcome(keys: Str, pasted: Str) -> (Text, Bool, Text) {
+fn outcome(keys: Str, pasted: Str) -> (Text, Dialog?, Text) {
   var screen = screens.open(family_of("Bo born Ann Cy"))
   _ = screen.press("{keys}\x1b[200~{pasted}\x1b[201~\r")
   saved = chart_file.encode(screen.app.sheet.family)
-  (saved, screen.app.dialog is none, screen.selected_name())
+  (saved, screen.app.dialog, screen.selected_name())
 }
 
 test "a name that can't be seen does just what spaces do, in every dialog" (picks: List<u8>) {
   characters = unseen.char_list()
   var pasted = ""
   for pick in picks.first_items(4) { pasted.push_char(characters[pick % characters.size]) }
-  keys = each("a", "r\x15", "b", "c", "s", "f", "cTot\r", "/cy\r/")
+  keys = each("a", "r\x15", "b", "c", "s", "f", "m", "cTot\r", "/cy\r/")
   expect outcome(keys, pasted) == outcome(keys, "  ")
 }

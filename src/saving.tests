@@ -9,7 +9,7 @@ import ./chart { Name, Person }
 import ./chart_file
 import ./families { family_of, martin_family, with_dates }
 import ./main
-import ./screens { dating, down }
+import ./screens { dating, down, escape }
 
 fn screen_of(editor: HostProcess) -> Text {
   var pane = tui.Pane.new(80, 24, 0)
@@ -67,6 +67,40 @@ test "dates are in the file by the time they're shown, and refused ones never ar
     press(editor, "\x15<2020\r", "Recorded the dates")
     expect read_file("family.json")
       == chart_file.encode(with_dates(family_of("Ann"), "Ann 1950..<2020"))
+  })
+}
+
+test "a merge is in the file by the time it's shown, and reopens the same" with scenarios {
+  scenarios.run(main.main, autostart: false, () => {
+    write_file("family.json", martins_with([]))
+    editor = start_editor()
+    press(editor, "/marc\ru\rbAnne Martin\rl", "19 people")
+    press(editor, "/anne roux\rmAnne Martin\ry", "Merged Anne Martin into Anne Roux.")
+    saved = read_file("family.json") else ""
+    expect chart_file.decode(saved).people.size() == 18
+    press(editor, "/claire\r\r", "sibling, whole blood")
+    shown = screens.panel(screen_of(editor), "Heirs of")
+    editor.type_text("q")
+    expect editor.wait_for_exit(1s) == 0
+
+    reopened = start_editor()
+    press(reopened, "/claire\r\r", "sibling, whole blood")
+    expect screens.panel(screen_of(reopened), "Heirs of") == shown
+    expect read_file("family.json") == saved
+  })
+}
+
+test "a merge that's refused or cancelled doesn't write the file" with scenarios {
+  scenarios.run(main.main, autostart: false, () => {
+    original = martins_with([]) + "\n"  // Any save would drop this blank line.
+    write_file("family.json", original)
+    editor = start_editor()
+    press(editor, "/hugo\rmémile\ry", "Not merged")
+    press(editor, "/nadia\rmlucie\r", "Merge these two entries?")
+    editor.type_text(escape)
+    expect becomes_true(1s, () => not screen_of(editor).contains("Merge these"))
+    editor.type_text("q")
+    expect editor.wait_for_exit(1s) == 0 and read_file("family.json") == original
   })
 }
 

@@ -86,8 +86,9 @@ fn main() {
   io.save("family.json", village())
   run_editor([("/p0\r\r", "1 heir at degree 2"), ("l", "at degree 4")])
   run_editor([("/p0\re1950\t2020-03\r\r", "provisional"), ("e\t2021\r", "Survived P0.")])
+  run_editor([("/p19999\rmp2\ry", "Not merged"), ("mp19998\ry", "19,999 people")])
 
   close_terminal_with_unsaved_edit()
   io.rename("kinship-unsaved-1.json", "family.json")
-  run_editor([("", "20,001 people")])
+  run_editor([("", "20,000 people")])
 }
