@@ -109,6 +109,8 @@ pub fn App.open(edit self, dialog: Dialog) {
 }
 
 pub fn App.close(edit self) {
+  claim identical(@sheet, old @sheet) and @revision == old @revision
+
   @dialog = none
   @choices = []
 }
@@ -146,6 +148,9 @@ pub fn App.search(edit self, purpose: Purpose) {
 // Acts on the highlighted choice, if there is one. A refusal changes nothing on the chart.
 pub fn App.choose(edit self, purpose: Purpose) {
   claim if old @highlighted is none { identical(self, old self) }
+
+  // Choosing a duplicate only leads to the question.
+  claim if purpose is :duplicate_of(_) { identical(@sheet, old @sheet) }
 
   choice = @choices.get(@highlighted else return) else return
   @close()
@@ -240,6 +245,14 @@ pub fn App.delete(edit self, person: PersonId) {
 }
 
 pub fn App.merge(edit self, kept: PersonId, duplicate: PersonId) {
+  claim if @revision == old @revision {
+    identical(@sheet, old @sheet) and @row == old @row and @notice is some(:refused(_))
+  } else {
+    was_picked = (old @sheet).picked()
+    @sheet.family.is_merge_of(old @sheet.family, kept, duplicate)
+      and @sheet.picked() == if was_picked == duplicate { some(kept) } else { was_picked }
+  }
+
   var family = copy @sheet.family
   family.merge(kept, duplicate) catch refusal {
     @notice = :refused("Not merged: {refusal.message}.")

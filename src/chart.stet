@@ -1,5 +1,5 @@
 // The people on a chart, their births and adoptions, and which of those tie a child to a parent.
-part merging, proofs/chart
+part merging, proofs/chart, proofs/merging
 
 import idmap { Id, IdMap, ManyToMany }
 import text_search
