@@ -135,15 +135,7 @@ fn Chart.disagreement(self, a: PersonId, b: PersonId) -> Refusal? {
   claim (result is not none) == @disagree(a, b)
 
   parents = Set.of(@births.rights_of(a) + @births.rights_of(b)).keys()
-  prove every parent in parents { @births.has(a, parent) or @births.has(b, parent) }
-  prove if parents.size > 2 { @have_three_parents(a, b) } by {
-    prove parents[0] != parents[1] and parents[0] != parents[2] and parents[1] != parents[2]
-    prove parents[..3].all(parent => @births.has(a, parent) or @births.has(b, parent))
-    prove @births.has(a, parents[0]) or @births.has(b, parents[0])
-    prove @births.has(a, parents[1]) or @births.has(b, parents[1])
-    prove @births.has(a, parents[2]) or @births.has(b, parents[2])
-  }
-
+  proof finds_three_parents(self, a, b, parents)
   if parents.size > 2 { return :different_parents }
   if conflict(@people.at(a).born, @people.at(b).born) { return :different_births }
   if conflict(@people.at(a).died, @people.at(b).died) { return :different_deaths }

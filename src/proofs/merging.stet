@@ -32,7 +32,6 @@ proof fn are_not_linked(family: Chart, a: PersonId, b: PersonId) {
   claim not (family.births.has(a, a) or family.adoptions.has(a, a))
 
   descends_from_self(family, a)
-  descends_from_self(family, b)
   if family.births.has(a, b) or family.adoptions.has(a, b) { child_descends(family, a, b, b) }
   if family.births.has(a, a) or family.adoptions.has(a, a) { parent_is_no_descendant(family, a, a) }
 }
@@ -79,9 +78,13 @@ proof fn link_descends(
     )
   } else if child == kept
       and (before.births.has(duplicate, parent) or before.adoptions.has(duplicate, parent)) {
+    // The duplicate's parent can't descend from the duplicate.
     parent_is_no_descendant(before, duplicate, parent)
+
+    // Nor can they descend from the kept entry, or the duplicate would too.
     child_descends(before, duplicate, parent, kept)
   } else {
+    // What's left is a link that was to the duplicate as a parent.
     child_descends(before, child, duplicate, duplicate)
   }
 }
@@ -153,5 +156,18 @@ spec fn only_copies<V: Copy + Equal>(
           and ((child == to and after.get(child, parent) == before.get(from, parent))
             or (parent == to and after.get(child, parent) == before.get(child, from))))
     }
+  }
+}
+
+proof fn finds_three_parents(family: Chart, a: PersonId, b: PersonId, parents: [PersonId]) {
+  require every parent in parents { family.births.has(a, parent) or family.births.has(b, parent) }
+  require every i in 0..parents.size {
+    every j in 0..i { parents[i] != parents[j] }
+  }
+
+  claim if parents.size > 2 { family.have_three_parents(a, b) }
+
+  if parents.size > 2 {
+    prove parents[0] != parents[1] and parents[0] != parents[2] and parents[1] != parents[2]
   }
 }
