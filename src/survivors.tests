@@ -1,6 +1,6 @@
 // Types dates into the example chart at 80 by 24, and reads Claire's heirs back off the screen.
 import ./families { martin_family, with_dates }
-import ./screens { Screen, dating, panel }
+import ./screens { Screen, dating, down, escape, panel }
 
 const emile = "★ Émile Martin half-blood"
 const ines = "★ Inès Garnier"
@@ -185,4 +185,79 @@ test "doubt in the direct line doesn't make the answer provisional" {
     "Odile Petit † –2021 2°",
     "? Paul Martin † 1°",
   ]
+}
+
+const only_hugo: List<Text> = ["Died 1950-06-01", "1 heir at degree 4", "★ Hugo Lambert"]
+
+// Claire died before Luc and Inès were born, and after Marc and Jeanne had died.
+fn old_estate() -> Screen {
+  dead = "Claire Martin ..1950-06-01; Marc Martin ..1940; Jeanne Martin ..1940"
+  born = "Luc Martin 1955..2000; Inès Garnier 1960.."
+  var screen = screens.open(with_dates(martin_family(), "{dead}; {born}"))
+  _ = screen.press("/claire\r\r")
+  screen
+}
+
+// Returns the answer without the direct line.
+fn Screen.collaterals(edit self) -> List<Text> {
+  rows = @answer()
+  rows[..rows.find_where(row => row.starts_with("Direct: ")) else rows.size]
+}
+
+test "the undated descendants of someone who was born too late are out" {
+  var screen = old_estate()
+  expect screen.collaterals() == only_hugo
+  _ = screen.press("/émile\rcZoé\r{escape}")
+  expect screen.collaterals() == only_hugo
+  for name in ["Émile", "Zoé"] {
+    expect screen.about(name).contains("Out: born too late, as a descendant of Luc Martin, born")
+  }
+}
+
+test "a person's own date of birth stands, and with no date of death no birth matters" {
+  var screen = old_estate()
+  screen.date("Émile", "1949", "")
+  expect screen.collaterals()
+    == ["Died 1950-06-01", "1 heir at degree 3", "★ Émile Martin 1949– half-blood"]
+
+  screen = old_estate()
+  screen.date("Claire", "", "")
+  expect screen.answer()
+    == ["The date of death is missing.", "2 heirs at degree 3", emile, "{ines} 1960–"]
+}
+
+test "an unknown birth goes by the other parent too, to the day" {
+  var screen = old_estate()
+  screen.date("Luc Martin", "", "1950-01")
+  screen.date("Nadia", "1951-03-28", "")
+  expect screen.collaterals() == ["Died 1950-06-01", "1 heir at degree 3", emile]
+  screen.date("Nadia", "1951-03-29", "")
+  expect screen.collaterals() == only_hugo
+
+  screen.date("Nadia", "1951", "")
+  expect screen.collaterals() == [
+    "Died 1950-06-01 provisional",
+    "1 heir at degree 4",
+    "★ Hugo Lambert",
+    "To check: 1",
+    "? Émile Martin 3°",
+  ]
+  expect screen.about("Émile").contains("In doubt: check the date of Nadia Haddad's birth (1951).")
+}
+
+test "an unknown birth goes by a birth that's cut, and not by an adoption" {
+  var screen = old_estate()
+  only_ines: List<Text> = ["Died 1950-06-01", "1 heir at degree 3", ines]
+  screen.date("Inès", "", "")
+  expect screen.collaterals() == only_ines
+
+  screen.date("Nadia", "1960", "")
+  expect screen.press("/inès\rsNadia Haddad{down}\r").contains("Nadia Haddad adopts Inès")
+  expect screen.collaterals() == only_ines
+  expect screen.press("fMarc Martin{down}\r").contains("cut by a full adoption")
+  expect screen.collaterals() == only_ines
+
+  screen.date("Lucie", "1960", "")
+  expect screen.collaterals() == only_hugo
+  expect screen.about("Inès").contains("Out: born too late, as a descendant of Lucie Garnier")
 }
