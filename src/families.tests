@@ -73,6 +73,15 @@ pub fn with_lives(take family: Chart, lives: [Life; 7]) -> Chart {
   family
 }
 
+// Few generated lives lack a date of birth, so this clears those of the people who are marked.
+pub fn without_births(take lives: [Life; 7], is_unknown: [Bool; 7]) -> [Life; 7] {
+  for at in 0..7 {
+    if is_unknown[at] { lives[at].born = 0 }
+  }
+
+  lives
+}
+
 // There are few people, so that generated links often meet.
 pub type Who = Int where 0 <= it < 7
 

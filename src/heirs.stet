@@ -120,9 +120,14 @@ pub spec fn Days.favor(self, family: Chart, found: Succession, person: PersonId)
     and family.people.get(person) is some(relative)
     and @died.get(found.deceased) is some(death_on)
     and @died.get(person) is some(died_on)
-    and @born.get(person) is some(born_on)
     and survival.outlives(relative, died_on, death_on)
-    and survival.is_born_in_time(relative, born_on, death_on)
+    and every ancestor: PersonId {
+      if survival.goes_by(family, person, ancestor)
+          and family.people.get(ancestor) is some(elder)
+          and @born.get(ancestor) is some(born_on) {
+        survival.is_born_in_time(elder, born_on, death_on)
+      }
+    }
 }
 
 pub spec fn Days.make_heir(self, family: Chart, found: Succession, person: PersonId) -> Bool {

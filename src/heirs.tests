@@ -1,4 +1,6 @@
-import ./families { Life, Link, family_of, named, names, tangle, with_dates, with_lives }
+import ./families {
+  Life, Link, family_of, named, names, tangle, with_dates, with_lives, without_births,
+}
 import ./dates
 
 fn heirs_of_ann(clauses: Str) -> Text {
@@ -77,13 +79,34 @@ fn some_day(date: dates.Date?, choice: u8) -> Int {
   }
 }
 
+// Whether this person was born by that day, or if their birth is unknown, both birth parents were.
+fn is_born_by(family: Chart, choices: [(u8, u8); 7], person: PersonId, day: Int) -> Bool {
+  born = family.people.at(person).born else return family.births.rights_of(person)
+    .all(parent => is_born_by(family, choices, parent, day))
+
+  some_day(born, choices[family.people.position_of(person)].0) <= day
+}
+
 test "whichever days the dates stand for, the true heirs are listed" (
   links: [Link; 12],
   living: [Bool; 7],
   lives: [Life; 7],
   choices: [(u8, u8); 7],
 ) {
-  family = with_lives(tangle(links, living), lives)
+  check_true_heirs(with_lives(tangle(links, living), lives), choices)
+}
+
+test "they are when many births are unknown, too" (
+  links: [Link; 16],
+  living: [Bool; 7],
+  lives: [Life; 7],
+  is_unknown: [Bool; 7],
+  choices: [(u8, u8); 7],
+) {
+  check_true_heirs(with_lives(tangle(links, living), without_births(lives, is_unknown)), choices)
+}
+
+fn check_true_heirs(family: Chart, choices: [(u8, u8); 7]) {
   people = family.people.values
   for at, deceased in family.people.ids() {
     if people[at].died is none { continue }
@@ -93,7 +116,7 @@ test "whichever days the dates stand for, the true heirs are listed" (
       n = family.people.position_of(person)
       found.paths[person].line != :direct
         and (people[n].is_living or some_day(people[n].died, choices[n].1) > death)
-        and (people[n].born is none or some_day(people[n].born, choices[n].0) <= death + 300)
+        and is_born_by(family, choices, person, death + 300)
     })
 
     lowest = survivors.map(person => found.paths[person].degree()).min()

@@ -1,5 +1,5 @@
 // Whether a relative was there to inherit on the day of a death.
-import ./chart { Person }
+import ./chart { Chart, Lineage, Person, PersonId }
 import ./dates { Answer, Date }
 
 // A child who was already conceived inherits.
@@ -14,6 +14,21 @@ pub spec fn outlives(relative: Person, died_on: Int, death_on: Int) -> Bool {
 
 pub spec fn is_born_in_time(relative: Person, born_on: Int, death_on: Int) -> Bool {
   relative.born is none or born_on - death_on <= 300
+}
+
+// Nobody is born before their birth parents, so someone with no date of birth goes by them, and so
+// on up to the first date on each line. A birth that's cut counts, and an adoption doesn't.
+pub spec fn goes_by(family: Chart, person: PersonId, ancestor: PersonId) -> Bool {
+  any line: Lineage { is_undated(family, line) and line.leads(person, ancestor) }
+}
+
+// Whether each of these people but the last has no date of birth, and was born to the next.
+pub spec fn is_undated(family: Chart, line: Lineage) -> Bool {
+  every i in 1..line.people.size { is_undated_child(family, line.people[i - 1], line.people[i]) }
+}
+
+pub spec fn is_undated_child(family: Chart, child: PersonId, parent: PersonId) -> Bool {
+  family.births.has(child, parent) and family.people.get(child) is some(found) and found.born is none
 }
 
 // An unknown date may be any day.
