@@ -18,10 +18,10 @@
 
 ## Other rules
 - Heirs are collateral only. Ancestors and descendants are listed apart, under the heirs: the living if there's no date of death, and otherwise the survivors and then those in doubt.
-- The two tests are that a relative is living or died on a later day, and that they were born at most 300 days after the death. An unknown birth passes. Whoever fails one is out, whoever passes both survived, and the rest are in doubt.
-- Each test goes by its two dates alone, and a date with `<` has no earliest day. So after a death `<2020`, a living relative born in 1950 is in doubt, though one whose birth is unknown survived.
+- The two tests are that a relative is living or died on a later day, and that they were born at most 300 days after the death. An unknown birth goes by the birth parents, as README.md says. Whoever fails one is out, whoever passes both survived, and the rest are in doubt.
+- Each test goes by its two dates alone, and a date with `<` has no earliest day. So after a death `<2020`, a living relative born in 1950 is in doubt, and so is their undated child, though one with no dated ancestor survived. The deceased's own birth is judged like any other parent's.
 - To check are the collaterals in doubt whose degree is no higher than the heirs', or all of them if there's no heir. Only they make the answer provisional, and only they are marked `?` on the chart.
-- An explanation asks to check each date of an open test that isn't a single day. If the dates rule someone out without telling whether they died first or the same day, it says both.
+- An explanation asks to check each date of an open test that isn't a single day. For an unknown birth, it names every ancestor whose date fails the second test or, if none does, leaves it open. If the dates rule someone out without telling whether they died first or the same day, it says both.
 - A date is refused if it has a space in it or around it. Dates change no degree, path or half-blood mark, and refuse no link.
 - Beside a name, a birth alone is 1950–, and a death alone is –2021. `<2020` stays as it is, but `<2020-03` is ≤2020, since it may be in 2020. The chart's own rows have no years.
 - A sibling whose second parent is unknown is half-blood. The explanation warns that a birth parent is missing from the chart, unless a full adoption makes that irrelevant.

@@ -1,11 +1,12 @@
 // Who the nearest collateral heirs of a deceased person are.
 import ./chart { Chart, PersonId }
 import ./kinship { Paths }
-import ./survival { Standing }
+import ./survival { BirthTest, Standing }
 
 pub data Succession {
   deceased: PersonId,
   paths: Paths,
+  birth_test: BirthTest,
   heirs: List<PersonId>,
   // The collaterals who would be heirs if they turned out to have survived, nearest first.
   to_check: List<PersonId>,
@@ -20,6 +21,7 @@ pub fn Succession.is_provisional(self) -> Bool { not @to_check.is_empty() }
 // Whether the paths are the nearest on this chart, and each list has exactly those that it should.
 pub spec fn Succession.is_right_for(self, family: Chart) -> Bool {
   kinship.are_nearest(family, @deceased, @paths)
+    and @birth_test.is_right_for(family, family.people.get(@deceased)?.died)
     and (every person: PersonId {
       @heirs.has(person) == is_near_enough(family, @deceased, @paths, person, :survived)
     })
@@ -72,7 +74,12 @@ pub spec fn stands(
   person != deceased
     and family.people.get(deceased) is some(dead)
     and family.people.get(person) is some(relative)
-    and survival.standing(relative, dead.died) == standing
+    and standing
+      == if dead.died is some(death) {
+        survival.standing(relative, death, survival.second_test(family, person, death))
+      } else {
+        survival.standing(relative, none, :yes)
+      }
 }
 
 pub fn succession(family: Chart, deceased: PersonId) -> Succession {
@@ -82,8 +89,9 @@ pub fn succession(family: Chart, deceased: PersonId) -> Succession {
   claim never panics
 
   paths = kinship.nearest_paths(family, deceased)
-  survivors = relatives(family, deceased, paths, :survived)
-  in_doubt = relatives(family, deceased, paths, :in_doubt)
+  birth_test = BirthTest.new(family, family.people.at(deceased).died)
+  survivors = relatives(family, deceased, paths, birth_test, :survived)
+  in_doubt = relatives(family, deceased, paths, birth_test, :in_doubt)
   rivals = collaterals(paths, survivors)
   Succession {
     deceased,
@@ -96,6 +104,7 @@ pub fn succession(family: Chart, deceased: PersonId) -> Succession {
       in_doubt.filter(person => paths[person].line == :direct),
     ),
     paths,
+    birth_test,
   }
 }
 
@@ -210,15 +219,18 @@ fn relatives(
   family: Chart,
   deceased: PersonId,
   paths: Paths,
+  birth_test: BirthTest,
   standing: Standing,
 ) -> List<PersonId> {
+  proved require birth_test.is_right_for(family, family.people.get(deceased)?.died)
   claim every person: PersonId {
     result.has(person) == (paths.has(person) and stands(family, deceased, person, standing))
   }
 
   death = family.people.at(deceased).died
   paths.keys().filter(person => {
-    person != deceased and survival.standing(family.people.at(person), death) == standing
+    person != deceased
+      and survival.standing(family.people.at(person), death, birth_test.answer(person)) == standing
   })
 }
 

@@ -1,4 +1,7 @@
 // Whether a relative was there to inherit on the day of a death.
+part proofs/survival
+
+import graph
 import ./chart { Chart, Lineage, Person, PersonId }
 import ./dates { Answer, Date }
 
@@ -28,7 +31,9 @@ pub spec fn is_undated(family: Chart, line: Lineage) -> Bool {
 }
 
 pub spec fn is_undated_child(family: Chart, child: PersonId, parent: PersonId) -> Bool {
-  family.births.has(child, parent) and family.people.get(child) is some(found) and found.born is none
+  family.births.has(child, parent)
+    and family.people.get(child) is some(found)
+    and found.born is none
 }
 
 // An unknown date may be any day.
@@ -71,7 +76,7 @@ pub fn outlived(relative: Person, death: Date) -> Answer {
   }
 }
 
-// The second test, which an unknown birth passes.
+// What one person's own date says in the second test. An unknown birth has nothing against it.
 pub fn born_in_time(relative: Person, death: Date) -> Answer {
   claim (result is :yes) == every day: Int {
     every death_on: Int {
@@ -94,17 +99,132 @@ pub fn born_in_time(relative: Person, death: Date) -> Answer {
   born.is_by(death, days_after: days_to_be_born)
 }
 
-// With no date of death, the living count as survivors, and nobody is in doubt.
-pub fn standing(relative: Person, death: Date?) -> Standing {
+// Whether this person goes by a date of birth that gets this answer.
+pub spec fn has_birth(family: Chart, person: PersonId, death: Date, answer: Answer) -> Bool {
+  any ancestor: PersonId {
+    goes_by(family, person, ancestor)
+      and family.people.get(ancestor) is some(elder)
+      and born_in_time(elder, death) == answer
+  }
+}
+
+// The second test fails if it does for any date that this person goes by. Otherwise it's open if
+// it's open for any.
+pub spec fn second_test(family: Chart, person: PersonId, death: Date) -> Answer {
+  if has_birth(family, person, death, :no) { return :no }
+  if has_birth(family, person, death, :open) { :open } else { :yes }
+}
+
+// The second test for a whole chart at once, since many people may go by the same ancestors.
+pub data BirthTest { late: Set<PersonId> = Set(), unsure: Set<PersonId> = Set() }
+
+pub fn BirthTest.new(family: Chart, death: Date?) -> BirthTest {
+  claim result.is_right_for(family, death)
+
+  date = death else return BirthTest {}
+  BirthTest { late: going_by(family, date, :no), unsure: going_by(family, date, :open) }
+}
+
+pub spec fn BirthTest.is_right_for(self, family: Chart, death: Date?) -> Bool {
+  if death is some(date) {
+    every person: PersonId { @answer(person) == second_test(family, person, date) }
+  } else {
+    true
+  }
+}
+
+pub fn BirthTest.answer(self, person: PersonId) -> Answer {
+  if @late.has(person) { :no } else if @unsure.has(person) { :open } else { :yes }
+}
+
+// Returns those whose own dates make this person fail the test, or else leave it open.
+pub fn BirthTest.causes(self, family: Chart, person: PersonId) -> List<PersonId> {
+  answer = @answer(person)
+  if answer is :yes { return [] }
+  reached = graph.reachable([person], child => {
+    if family.people.at(child).born is not none { return [] }
+    family.births.rights_of(child).filter(parent => @answer(parent) == answer)
+  })
+
+  family.by_name(reached.keys().filter(elder => family.people.at(elder).born is not none))
+}
+
+// Returns those whose own date of birth gets this answer, and everyone who goes by them.
+fn going_by(family: Chart, death: Date, answer: Answer) -> Set<PersonId> {
+  claim every person: PersonId {
+    result.has(person) == has_birth(family, person, death, answer)
+  }
+
+  var waiting = family.people.ids()
+    .filter(person => { born_in_time(family.people.at(person), death) == answer })
+
+  var found = Set.of(waiting)
+  proof go_by_themselves(family, found, death, answer)
+  while waiting.pop() is some(parent) {
+    invariant holds_own_births(family, found, death, answer)
+    invariant every known in waiting { found.has(known) }
+    invariant every known in found {
+      family.people.has(known) and has_birth(family, known, death, answer)
+    }
+
+    invariant every known in found { waiting.has(known) or holds_undated(family, found, known) }
+    decreases 2 * (family.people.size() - found.size) + waiting.size
+
+    proof is_no_larger(family, found)
+    children = undated_children(family, parent)
+    prove every child in children { has_birth(family, child, death, answer) } by {
+      child_goes_by(family, child, parent, death, answer)
+    }
+
+    add_new(edit found, edit waiting, children)
+    proof is_no_larger(family, found)
+  }
+
+  prove every person: PersonId {
+    if has_birth(family, person, death, answer) { found.has(person) }
+  } by {
+    holds_followers(family, found, person, death, answer)
+  }
+
+  found
+}
+
+fn undated_children(family: Chart, parent: PersonId) -> List<PersonId> {
+  claim every child: PersonId { result.has(child) == is_undated_child(family, child, parent) }
+
+  family.births.lefts_of(parent).filter(child => family.people.at(child).born is none)
+}
+
+fn add_new(edit found: Set<PersonId>, edit waiting: List<PersonId>, people: [PersonId]) {
+  claim every person: PersonId {
+    found.has(person) == ((old found).has(person) or people.has(person))
+  }
+
+  claim every person: PersonId {
+    waiting.has(person)
+      == ((old waiting).has(person) or (people.has(person) and not (old found).has(person)))
+  }
+
+  claim found.size >= old found.size
+    and waiting.size - old waiting.size == found.size - old found.size
+
+  for person in people {
+    if found.add(person) { waiting.push(person) }
+  }
+}
+
+// Takes the answer to the second test. With no date of death, the living count as survivors, and
+// nobody is in doubt.
+pub fn standing(relative: Person, death: Date?, birth: Answer) -> Standing {
   claim if death is some(date) {
-    answers = [outlived(relative, date), born_in_time(relative, date)]
+    answers = [outlived(relative, date), birth]
     (result is :out) == answers.has(:no) and (result is :survived) == (answers == [:yes, :yes])
   } else {
     result == if relative.is_living { :survived } else { :out }
   }
 
   date = death else return if relative.is_living { :survived } else { :out }
-  match (outlived(relative, date), born_in_time(relative, date)) {
+  match (outlived(relative, date), birth) {
     (:no, _) | (_, :no) => :out
     (:yes, :yes) => :survived
     else => :in_doubt

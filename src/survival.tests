@@ -1,7 +1,14 @@
-import ./families { family_of, with_dates }
+import ./families {
+  Life, Link, When, family_of, named, sample_dates, tangle, with_dates, with_lives, without_births,
+}
+
+fn standing_of_bo(family: Chart, death: Str) -> Standing {
+  (bo, date) = (named(family, "Bo"), dates.parse(death))
+  standing(family.people.at(bo), date, BirthTest.new(family, date).answer(bo))
+}
 
 fn standing_of(life: Str, death: Str) -> Standing {
-  standing(with_dates(family_of("Bo"), "Bo {life}").people.values[0], dates.parse(death))
+  standing_of_bo(with_dates(family_of("Bo"), "Bo {life}"), death)
 }
 
 test standing_of {
@@ -35,6 +42,37 @@ test "each test goes by its two dates alone" {
 
 test "a dead relative with no date of death is in doubt, unless born too late" {
   (born, expected) = each<(Str, Standing)>(("", :in_doubt), ("1000", :in_doubt), ("2022", :out))
-  relative = with_dates(family_of("Bo†"), "Bo {born}..").people.values[0]
-  expect standing(relative, dates.parse("2020-03-15")) == expected
+  expect standing_of_bo(with_dates(family_of("Bo†"), "Bo {born}.."), "2020-03-15") == expected
+}
+
+// The rule as the ticket words it. Returns the answer, and those whose own dates got that answer.
+fn judged(family: Chart, person: PersonId, death: Date) -> (Answer, List<PersonId>) {
+  if family.people.at(person).born is some(born) {
+    answer = born.is_by(death, days_after: 300)
+    return (answer, if answer is :yes { [] } else { [person] })
+  }
+
+  parents = family.births.rights_of(person).map(parent => judged(family, parent, death))
+  for answer in [Answer.no, :open] {
+    causes = parents.filter(parent => parent.0 == answer).flat_map(parent => parent.1)
+    if not causes.is_empty() { return (answer, causes) }
+  }
+
+  (:yes, [])
+}
+
+test "an unknown birth is judged by both birth parents, each by their date or in the same way" (
+  links: [Link; 16],
+  lives: [Life; 7],
+  is_unknown: [Bool; 7],
+  died: When,
+) {
+  family = with_lives(tangle(links, [true; 7]), without_births(lives, is_unknown))
+  death = dates.parse(sample_dates[died]) else return
+  births = BirthTest.new(family, death)
+  for person in family.people.ids() {
+    (answer, causes) = judged(family, person, death)
+    expect births.answer(person) == answer
+    expect births.causes(family, person) == family.by_name(Set.of(causes).keys())
+  }
 }

@@ -292,8 +292,8 @@ fn person_panel(sheet: Sheet, person: PersonId) {
     // Each person starts scrolled to the top.
     ui.component("{person}", () => ui.scroll("person", () => {
       if wording.whole_dates(sheet.family.people.at(person)) is some(line) { ui.text(line) }
-      if sheet.picked() is some(deceased) and person != deceased {
-        explanation(sheet, deceased, person)
+      if sheet.succession is some(found) and person != found.deceased {
+        explanation(sheet, found, person)
         ui.label("")
       }
 
@@ -303,13 +303,12 @@ fn person_panel(sheet: Sheet, person: PersonId) {
   })
 }
 
-fn explanation(sheet: Sheet, deceased: PersonId, person: PersonId) {
-  path =
-    sheet.path_to(person) else return ui.text("Not related to {sheet.family.name_of(deceased)}.")
+fn explanation(sheet: Sheet, found: Succession, person: PersonId) {
+  path = sheet.path_to(person)
+    else return ui.text("Not related to {sheet.family.name_of(found.deceased)}.")
 
   ui.text("Degree {path.degree()}: {wording.relation(path)}", style: Style { bold: true })
-  people = sheet.family.people
-  if wording.fate(people.at(person), people.at(deceased)) is some(sentence) { ui.text(sentence) }
+  if wording.fate(sheet.family, found, person) is some(sentence) { ui.text(sentence) }
   for at, line in wording.generations(sheet.family, path) {
     ui.text(line, style: Style { color: if at == path.top { :cyan } else { :usual } })
   }

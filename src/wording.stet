@@ -1,6 +1,7 @@
 // People and their kinship, in words.
 import ./chart { Chart, Person, PersonId }
 import ./dates { Date }
+import ./heirs { Succession }
 import ./kinship { Path }
 import ./outline
 import ./survival
@@ -171,21 +172,28 @@ pub fn reasons(family: Chart, path: Path) -> List<Text> {
 }
 
 // Says how a relative fares in the two tests. Returns none if the deceased has no date of death.
-pub fn fate(relative: Person, deceased: Person) -> Text? {
+pub fn fate(family: Chart, found: Succession, person: PersonId) -> Text? {
+  (relative, deceased) = (family.people.at(person), family.people.at(found.deceased))
   death = try deceased.died
-  match survival.standing(relative, death) {
+  birth = found.birth_test.answer(person)
+  causes = found.birth_test.causes(family, person)
+  ancestors = name_list(family, causes.filter(cause => cause != person))
+  too_late = "over {survival.days_to_be_born} days after the death"
+  match survival.standing(relative, death, birth) {
     :survived => "Survived {deceased.name}."
-    :in_doubt =>
-      "In doubt: check the date of {loose_dates(relative, deceased, death).join(" and of ")}."
-    :out => "Out: {why_out(relative, death)}."
+    :out if birth is not :no => "Out: {early_death(relative, death)}."
+    :out if relative.born is not none => "Out: born too late, {too_late}."
+    :out => "Out: born too late, as a descendant of {ancestors}, born {too_late}."
+    :in_doubt => {
+      births = causes.map(cause => family.people.at(cause))
+      doubt = "In doubt: check the date of {loose_dates(births, relative, deceased, death).join(" and of ")}."
+      if ancestors.is_empty() { return doubt }
+      "{doubt} They descend from {ancestors}, who may have been born too late."
+    }
   }
 }
 
-fn why_out(relative: Person, death: Date) -> Text {
-  if survival.born_in_time(relative, death) is :no {
-    return "born too late, over {survival.days_to_be_born} days after the death"
-  }
-
+fn early_death(relative: Person, death: Date) -> Text {
   died = relative.died else panic("whoever didn't outlive the deceased has a date of death")
   match died.is_by(death, days_after: -1) {
     :yes => "died first"
@@ -194,13 +202,10 @@ fn why_out(relative: Person, death: Date) -> Text {
   }
 }
 
-// Names each date that leaves a test open by being more than one day.
-fn loose_dates(relative: Person, deceased: Person, death: Date) -> List<Text> {
-  var dates = List<(Text, Date?)>()
-  if survival.born_in_time(relative, death) is :open {
-    dates.push(("{relative.name}'s birth", relative.born))
-  }
-
+// Names each date that leaves a test open by being more than one day. It takes the people whose
+// births leave the second test open.
+fn loose_dates(births: [Person], relative: Person, deceased: Person, death: Date) -> List<Text> {
+  var dates: List<(Text, Date?)> = births.map(person => ("{person.name}'s birth", person.born))
   if survival.outlived(relative, death) is :open {
     dates.push(("{relative.name}'s death", relative.died))
   }

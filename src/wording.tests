@@ -83,8 +83,11 @@ test "a path has the years that are known" {
 }
 
 fn fate_of(life: Str, death: Str) -> Text? {
-  people = with_dates(family_of("Bo; Ann†"), "Bo {life}; Ann ..{death}").people.values
-  fate(people[0], people[1])
+  fate_of_bo(with_dates(family_of("Bo; Ann†"), "Bo {life}; Ann ..{death}"))
+}
+
+fn fate_of_bo(family: Chart) -> Text? {
+  fate(family, heirs.succession(family, named(family, "Ann")), named(family, "Bo"))
 }
 
 test fate_of {
@@ -100,4 +103,30 @@ test fate_of {
   "2021-01..2030", "2020-03-15"     => "In doubt: check the date of Bo's birth (2021-01)."
   "..2020-12-31", "2020"            => "In doubt: check the date of Ann's death (2020)."
   "2021..", "2020"                  => "In doubt: check the date of Bo's birth (2021) and of Ann's death (2020)."
+}
+
+test "an unknown birth is explained by each ancestor who settles it, and by no other" {
+  family = family_of("Bo born Dad Mum; Mum born Gran; Gran born Old; Ann")
+  (lives, expected) = each<(Str, Str)>(
+    ("Dad 1990..; Gran 1950..; Old 2030..", "Survived Ann."),
+    (
+      "Dad 2021..; Old 2022..",
+      "Out: born too late, as a descendant of Old, born over 300 days after the death.",
+    ),
+    (
+      "Dad 2022..; Gran 2022..; Old 2022..",
+      "Out: born too late, as a descendant of Dad and Gran, born over 300 days after the death.",
+    ),
+    ("Bo ..2019; Dad 2021..", "Out: died first."),
+    (
+      "Dad 2021..; Gran 2021-01..",
+      "In doubt: check the date of Dad's birth (2021) and of Gran's birth (2021-01). They descend from Dad and Gran, who may have been born too late.",
+    ),
+    (
+      "Ann ..2020; Bo ..2020; Mum 2021-01-09..",
+      "In doubt: check the date of Bo's death (2020) and of Ann's death (2020). They descend from Mum, who may have been born too late.",
+    ),
+  )
+
+  expect fate_of_bo(with_dates(family, "Ann ..2020-03-15; {lives}")) == expected
 }
