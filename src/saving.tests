@@ -347,3 +347,36 @@ test "an editor that's stuck in the middle of a save doesn't hold up another's r
     stuck.signal(:kill)
   })
 }
+
+// Opens the example chart in a folder of its own, whose disk can hang while the starting folder's
+// doesn't.
+fn start_on_share() -> HostProcess {
+  write_file("share/family.json", martins_with([]))
+  editor = start_command("share/family.json", has_terminal: true)
+  press(editor, "", "Family chart")
+  editor
+}
+
+test "edits that couldn't be saved are rescued after the chart's disk has hung" with scenarios {
+  scenarios.run(main.main, autostart: false, () => {
+    editor = start_on_share()
+    remove_file("share/family.json")
+    press(editor, "aOne\r", "Not saved")
+    press(editor, "aTwo\r", "Added Two")
+    set_disk_fault(:stalled("share"))
+    wait(3s)
+    editor.signal(each(:hup, :term))
+    expect editor.wait_for_exit(15s) is not none and rescue_file(1) == martins_with(["One", "Two"])
+  })
+}
+
+test "an edit whose own save hangs is rescued" with scenarios {
+  scenarios.run(main.main, autostart: false, () => {
+    editor = start_on_share()
+    set_disk_fault(:stalled("share/family.json"))
+    editor.type_text("aOne\r")
+    wait(3s)
+    editor.signal(each(:hup, :term))
+    expect editor.wait_for_exit(15s) is not none and rescue_file(1) == martins_with(["One"])
+  })
+}
