@@ -234,6 +234,8 @@ test "a file that's put back gets the edit, and a full disk has the chart printe
 
 type Ending = q | ctrl_c | end_of_input | term | hangup | int | quit
 
+fn is_typed(ending: Ending) -> Bool { ending is :q | :ctrl_c | :end_of_input }
+
 // Returns the exit code that it gives an editor whose edits are saved.
 fn end_by(editor: HostProcess, ending: Ending) -> Int {
   match ending {
@@ -293,7 +295,7 @@ test "however the editor ends, the edits are in the chart's file or the first fr
       free = is_taken.find(false) else 3
       expected[free] = chart_file.encode(family_of("Ann born Bo"))
       expect last_words(editor).contains("kinship-unsaved-{free + 1}.json")
-      expect code == if ending is :q | :ctrl_c | :end_of_input { 1 } else { usual_code }
+      expect code == if is_typed(ending) { 1 } else { usual_code }
     }
 
     expect List.filled_by(5, at => rescue_file(at + 1)) == expected
@@ -378,5 +380,40 @@ test "an edit whose own save hangs is rescued" with scenarios {
     wait(3s)
     editor.signal(each(:hup, :term))
     expect editor.wait_for_exit(15s) is not none and rescue_file(1) == martins_with(["One"])
+  })
+}
+
+// What stops answering, and for good.
+table Hang   | path: Str {
+  chart_file | "share/family.json"
+  chart_disk | "share"
+}
+
+test "whenever the chart's disk hangs, and however the editor ends, the edits are soon rescued" (
+  ending: Ending,
+  hang: Hang,
+  is_already_failing: Bool,
+  hung_for: u8,
+) with scenarios {
+  scenarios.run(main.main, autostart: false, () => {
+    editor = start_on_share()
+    press(editor, "aOne\r", "Added One")
+
+    // The screen takes no keys while it waits for a save, so a key has to come before the next.
+    if is_already_failing or is_typed(ending) {
+      write_file("share/family.json", "shopping list")
+      press(editor, "aTwo\r", "Not saved")
+      set_disk_fault(:stalled(hang.path))
+    } else {
+      set_disk_fault(:stalled(hang.path))
+      editor.type_text("aTwo\r")
+      wait(100ms)
+    }
+
+    if not is_typed(ending) { wait(Duration.from_ms(Int(hung_for) * 500)) }
+    usual_code = end_by(editor, ending)
+    expect editor.wait_for_exit(3s) == if is_typed(ending) { 1 } else { usual_code }
+    expect rescue_file(1) == martins_with(["One", "Two"]) and not has_printed_chart(editor)
+    expect last_words(editor).contains("a copy is in kinship-unsaved-1.json")
   })
 }
