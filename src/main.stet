@@ -11,9 +11,11 @@ import tasks
 import terminal
 import extra/term_ui as ui
 import extra/tui { Style }
+import server/mailbox
 import ./app { App }
 import ./chart_file
-import ./storage { Storage }
+import ./saver { Saver }
+import ./storage
 import ./view
 
 // Edits the family chart in FILE, which is created if it's missing.
@@ -24,7 +26,8 @@ Options is cli.Cli { file as "FILE" }
 // How long the program has to finish after a signal such as SIGTERM.
 const time_to_stop = 5s
 
-// The last save may have to wait for another editor's, and has to leave time for a rescue.
+// The last save may have to wait for the disk or for another editor, and has to leave time for a
+// rescue.
 const time_for_last_save = 2s
 
 const retry_interval = 2s
@@ -39,26 +42,25 @@ claim never uses files except [
   io.save_new,
 ]
 
-type State { app: App, storage: Storage }
-
-fn State.save(edit self, path: Path) { @storage.save(path, @app.sheet.family, @app.revision) }
+// The problem is why the last save failed, if it did.
+type State { app: App, problem: Text? = none }
 
 // Saves each edit at once. If that fails, it says so and keeps trying.
-fn autosave(path: Path, edit state: State) {
-  if ui.has_changed("revision", "{state.app.revision}") { state.save(path) }
-  if state.storage.problem is some(problem) {
+fn autosave(edit state: State) {
+  if ui.has_changed("revision", "{state.app.revision}") { state.problem = saver.save(state.app) }
+  if state.problem is some(problem) {
     ui.text("Not saved: {problem}", style: alarm)
     ui.text("Quitting will keep a copy, in the folder where you started.", style: alarm)
-    if ui.every("retry", retry_interval) { state.save(path) }
+    if ui.every("retry", retry_interval) { state.problem = saver.save(state.app) }
   }
 }
 
 // Takes over the terminal, runs the view until it ends, and then puts the terminal back.
-fn run_on_screen(path: Path, edit state: State) -> ui.Ending {
+fn run_on_screen(edit state: State) -> ui.Ending {
   (ending, received) = terminal.full_screen(time_to_stop, screen => with ScreenIo = screen.io() {
     ui.run(edit state, (edit draft, edit provider) => with ui.View = edit provider {
       view.show(edit draft.app)
-      autosave(path, edit draft)
+      autosave(edit draft)
     })
   })
 
@@ -68,10 +70,10 @@ fn run_on_screen(path: Path, edit state: State) -> ui.Ending {
 }
 
 // The last chance for edits that aren't saved yet. Returns whether they reached the chart's file.
-fn save_or_rescue(path: Path, edit state: State) -> Bool {
-  tasks.limit_waits(time_for_last_save, () => state.save(path))
-  problem = system.unquoted_line(state.storage.problem else return true)
-  contents = chart_file.encode(state.app.sheet.family)
+fn save_or_rescue(app: App) -> Bool {
+  last_try = tasks.limit_waits(time_for_last_save, () => saver.save(app))
+  problem = system.unquoted_line(last_try else return true)
+  contents = chart_file.encode(app.sheet.family)
   name = storage.rescue(contents) catch e {
     Console.print(contents)
     Log.line("kinship: can't keep a copy: {e}")
@@ -86,14 +88,14 @@ fn save_or_rescue(path: Path, edit state: State) -> Bool {
 }
 
 // Runs the editor to its end, and returns the exit code.
-fn edit_chart(path: Path, edit state: State) -> u8 {
-  ending = run_on_screen(path, edit state) catch e {
+fn edit_chart(edit state: State) -> u8 {
+  ending = run_on_screen(edit state) catch e {
     Log.line("kinship: can't use the terminal: {e}")
-    _ = save_or_rescue(path, edit state)
+    _ = save_or_rescue(state.app)
     return 1
   }
 
-  if not save_or_rescue(path, edit state) { return 1 }
+  if not save_or_rescue(state.app) { return 1 }
   match ending {
     :quit => 0
     :interrupted => 130  // as a shell reports Ctrl-C
@@ -110,8 +112,10 @@ fn main() -> u8 {
     return io.report(1, "kinship: can't open the chart: {e}")
   }
 
-  var state = State { app: App.new(family), storage: opened }
+  var state = State { app: App.new(family) }
 
   // The screen takes these signals while it's shown. After that, they mustn't stop the last save.
-  sockets.ignore_signals([:int, :term, :hup, :quit], () => edit_chart(path, edit state))
+  sockets.ignore_signals([:int, :term, :hup, :quit], () => with Saver = mailbox.new() {
+    tasks.cancel_when(() => edit_chart(edit state), () => saver.serve(path, opened))
+  })
 }

@@ -1,4 +1,8 @@
 // Keeps the file up to date with the chart, and never overwrites what this run hasn't seen.
+//
+// A plain call on a file blocks the whole program, and ignores signals and time limits. So each
+// write is made without blocking, in case its disk never answers.
+import cores
 import file_changes { Snapshot }
 import io
 import ./chart { Chart }
@@ -35,7 +39,8 @@ pub fn Storage.save(edit self, path: Path, family: Chart, revision: Int) {
 
   if revision == @saved_revision { return }
   @write(path, chart_file.encode(family)) catch e {
-    @problem = if e.reason is :changed { "another program has changed the file" } else { "{e}" }
+    is_changed = e is io.Error { reason: :changed, .. }
+    @problem = if is_changed { "another program has changed the file" } else { "{e}" }
     return
   }
 
@@ -44,13 +49,14 @@ pub fn Storage.save(edit self, path: Path, family: Chart, revision: Int) {
 }
 
 fn Storage.write(edit self, path: Path, bytes: [u8]) {
-  if @attempted is some(attempt) and file_changes.snapshot(path).bytes == attempt.bytes {
+  if @attempted is some(attempt)
+      and cores.without_blocking(() => file_changes.snapshot(path)).bytes == attempt.bytes {
     @known = attempt
   }
 
   written = Frozen.of(Snapshot { bytes: copy bytes })
   @attempted = written
-  @known.value.replace_if_unchanged(path, bytes)
+  cores.without_blocking(() => @known.value.replace_if_unchanged(path, bytes))
   @known = written
   @attempted = none
 }
