@@ -417,3 +417,17 @@ test "whenever the chart's disk hangs, and however the editor ends, the edits ar
     expect last_words(editor).contains("a copy is in kinship-unsaved-1.json")
   })
 }
+
+// Whether the chart with these people added is in its own file or in the first rescue file.
+fn is_kept(added: [Str]) -> Bool {
+  [read_file("share/family.json"), rescue_file(1)].has(martins_with(added))
+}
+
+test "with everything saved, a signal ends the editor at once, with no rescue" with scenarios {
+  scenarios.run(main.main, autostart: false, () => {
+    editor = start_on_share()
+    press(editor, "aZed\r", "Added Zed")
+    editor.signal(:term)
+    expect editor.wait_for_exit(100ms) == 143 and is_kept(["Zed"]) and rescue_file(1) is none
+  })
+}
