@@ -431,3 +431,67 @@ test "with everything saved, a signal ends the editor at once, with no rescue" w
     expect editor.wait_for_exit(100ms) == 143 and is_kept(["Zed"]) and rescue_file(1) is none
   })
 }
+
+type SyncSeconds = Int where 1 <= it <= 25
+
+// Which of the two files can be written.
+type Writable = both | chart_only | rescue_only
+
+test "on a slow disk, the edits reach whichever file can take them, and then the editor ends" (
+  ending: Ending,
+  writable: Writable,
+  seconds: SyncSeconds,
+  percent_done: u8,
+) with scenarios {
+  scenarios.run(main.main, autostart: false, () => {
+    editor = start_on_share()
+    if writable is :chart_only {
+      main_host().edit_disk(disk => disk.denied.push("kinship-unsaved-1.json"))
+    }
+
+    if writable is :rescue_only { write_file("share/family.json", "shopping list") }
+
+    // Writing either file takes two syncs, and the ending comes at any point of the save.
+    one_write = Duration.from_seconds(2 * seconds)
+    set_disk_fault(:slow(one_write / 2))
+    editor.type_text("aZed\r")
+    wait(100ms + one_write * (percent_done % 100) / 100)
+    usual_code = end_by(editor, ending)
+    code = editor.wait_for_exit(one_write + 3s)
+    expect is_kept(["Zed"]) and not has_printed_chart(editor)
+    if writable is :rescue_only {
+      expect code == if is_typed(ending) { 1 } else { usual_code }
+      expect last_words(editor).contains("a copy is in kinship-unsaved-1.json")
+    } else {
+      expect code == usual_code and editor.stderr() == ""
+    }
+  })
+}
+
+// Has every call on the first rescue file's name hang.
+fn stall_rescue() {
+  write_file("kinship-unsaved-1.json", "")
+  set_disk_fault(:stalled("kinship-unsaved-1.json"))
+}
+
+test "while the rescue hangs, the chart's file is tried for a minute, and then the chart is printed" (
+  ending: Ending,
+  put_back_after: u8,
+) with scenarios {
+  scenarios.run(main.main, autostart: false, () => {
+    editor = add_after_move("Zed")
+    stall_rescue()
+    _ = end_by(editor, ending)
+    wait(Duration.from_seconds(put_back_after % 55))
+    is_put_back = each(true, false)
+    if is_put_back {
+      write_file("family.json", martins_with([]))
+      expect editor.wait_for_exit(3s) is not none
+    } else {
+      expect editor.wait_for_exit(Duration.from_seconds(60 - put_back_after % 55)) is not none
+    }
+
+    expect (read_file("family.json") == martins_with(["Zed"])) == is_put_back
+    expect has_printed_chart(editor) == not is_put_back
+  })
+}

@@ -84,7 +84,11 @@ def hung_save(editor, ending):
     assert has_zed(editor.rescue)
 
 
-def slow_save(editor, ending, seconds):
+def slow_save(editor, ending, seconds, writable):
+    if writable == "chart only":
+        os.rmdir(editor.folder)
+    if writable == "rescue only":
+        os.remove(editor.chart)
     editor.delay("fsync", seconds)
     editor.press("aZed", "Zed")
     editor.press("\r", "")
@@ -117,7 +121,9 @@ if not can_trace():
 
 cases = []
 for ending in ["close", "term"]:
-    cases += [(hung_save, ending), (slow_save, ending, 3), (slow_save, ending, 6)]
+    cases.append((hung_save, ending))
+    for writable in ["both", "chart only", "rescue only"]:
+        cases += [(slow_save, ending, seconds, writable) for seconds in [3, 6, 18]]
 with multiprocessing.get_context("fork").Pool(len(cases)) as pool:
     problems = [problem for problem in pool.map(run, cases, 1) if problem]
 if problems:
