@@ -23,12 +23,14 @@ data Options { file: cli.File }
 
 Options is cli.Cli { file as "FILE" }
 
-// How long the program has to finish after a signal such as SIGTERM.
-const time_to_stop = 5s
+// After a signal such as SIGTERM, the program is killed once this has passed.
+const time_to_stop = 60s
 
-// The last save may have to wait for the disk or for another editor, and has to leave time for a
-// rescue.
-const time_for_last_save = 2s
+// This leaves time to print a chart that neither file has taken.
+const time_to_keep_edits = time_to_stop - 1s
+
+// How long the last try at the chart's file has to itself, before a rescue begins beside it.
+const head_start = 2s
 
 const retry_interval = 2s
 
@@ -70,11 +72,18 @@ fn run_on_screen(edit state: State) -> ui.Ending {
 }
 
 // The last chance for edits that aren't saved yet. Returns whether they reached the chart's file.
+fn keep_edits(app: App) -> Bool {
+  tasks.limit_waits(time_to_keep_edits, () => save_or_rescue(app))
+}
+
+// Either file's disk may be slow or may never answer, so this ends as soon as one has the chart.
 fn save_or_rescue(app: App) -> Bool {
-  last_try = tasks.limit_waits(time_for_last_save, () => saver.save(app))
+  last_try = tasks.limit_waits(head_start, () => saver.save(app))
   problem = system.unquoted_line(last_try else return true)
   contents = chart_file.encode(app.sheet.family)
-  name = storage.rescue(contents) catch e {
+  name = tasks.cancel_when(() => storage.rescue(contents), () => retry_until_saved(app)) catch e {
+    // The rescue was canceled because the chart is saved, or else only that save can still help.
+    if saver.save(app) is none { return true }
     Console.print(contents)
     Log.line("kinship: can't keep a copy: {e}")
     Log.line("kinship: the chart isn't saved, so it's printed above: {problem}")
@@ -87,15 +96,21 @@ fn save_or_rescue(app: App) -> Bool {
   false
 }
 
+fn retry_until_saved(app: App) {
+  while tasks.sleep(retry_interval) is :woke {
+    if saver.save(app) is none { return }
+  }
+}
+
 // Runs the editor to its end, and returns the exit code.
 fn edit_chart(edit state: State) -> u8 {
   ending = run_on_screen(edit state) catch e {
     Log.line("kinship: can't use the terminal: {e}")
-    _ = save_or_rescue(state.app)
+    _ = keep_edits(state.app)
     return 1
   }
 
-  if not save_or_rescue(state.app) { return 1 }
+  if not keep_edits(state.app) { return 1 }
   match ending {
     :quit => 0
     :interrupted => 130  // as a shell reports Ctrl-C

@@ -452,12 +452,15 @@ test "on a slow disk, the edits reach whichever file can take them, and then the
     if writable is :rescue_only { write_file("share/family.json", "shopping list") }
 
     // Writing either file takes two syncs, and the ending comes at any point of the save.
-    one_write = Duration.from_seconds(2 * seconds)
-    set_disk_fault(:slow(one_write / 2))
+    writing_time = Duration.from_seconds(2 * seconds)
+
+    // The simulated disk makes one sync at a time, where a real one overlaps the two files'.
+    writes = if writable is :both { 2 } else { 1 }
+    set_disk_fault(:slow(writing_time / (2 * writes)))
     editor.type_text("aZed\r")
-    wait(100ms + one_write * (percent_done % 100) / 100)
+    wait(100ms + writing_time * (percent_done % 100) / (100 * writes))
     usual_code = end_by(editor, ending)
-    code = editor.wait_for_exit(one_write + 3s)
+    code = editor.wait_for_exit(writing_time + 3s)
     expect is_kept(["Zed"]) and not has_printed_chart(editor)
     if writable is :rescue_only {
       expect code == if is_typed(ending) { 1 } else { usual_code }

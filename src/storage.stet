@@ -69,7 +69,9 @@ pub fn rescue(contents: Str) -> Text {
 
   var number = 1
   loop {
-    io.save_new("kinship-unsaved-{number}.json", contents) catch io.Error { reason: :exists, .. } {
+    cores.without_blocking(
+      () => io.save_new("kinship-unsaved-{number}.json", contents)
+    ) catch io.Error { reason: :exists, .. } {
       number += 1
       continue
     }
