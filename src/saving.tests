@@ -398,9 +398,7 @@ test "whenever the chart's disk hangs, and however the editor ends, the edits ar
   scenarios.run(main.main, autostart: false, () => {
     editor = start_on_share()
     press(editor, "aOne\r", "Added One")
-
-    // The screen takes no keys while it waits for a save, so a key has to come before the next.
-    if is_already_failing or is_typed(ending) {
+    if is_already_failing {
       write_file("share/family.json", "shopping list")
       press(editor, "aTwo\r", "Not saved")
       set_disk_fault(:stalled(hang.path))
@@ -410,11 +408,31 @@ test "whenever the chart's disk hangs, and however the editor ends, the edits ar
       wait(100ms)
     }
 
-    if not is_typed(ending) { wait(Duration.from_ms(Int(hung_for) * 500)) }
+    wait(Duration.from_ms(Int(hung_for) * 500))
     usual_code = end_by(editor, ending)
-    expect editor.wait_for_exit(3s) == if is_typed(ending) { 1 } else { usual_code }
+
+    // A key isn't read until the screen has stopped waiting for the save.
+    (limit, code) = if is_typed(ending) { (15s, 1) } else { (3s, usual_code) }
+    expect editor.wait_for_exit(limit) == code
     expect rescue_file(1) == martins_with(["One", "Two"]) and not has_printed_chart(editor)
     expect last_words(editor).contains("a copy is in kinship-unsaved-1.json")
+  })
+}
+
+test "the screen says so when a save hangs, takes edits, and saves them once the disk answers"
+    with scenarios {
+  scenarios.run(main.main, autostart: false, () => {
+    editor = start_on_share()
+    set_disk_fault(:stalled("share"))
+    editor.type_text("aOne\r")
+    expect becomes_true(11s, () => screen_of(editor).contains("Not saved: the file didn't answer"))
+    wait(each(0s, 3s, 1m))
+    press(editor, "aTwo\r", "Added Two")
+    expect screen_of(editor).contains("Quitting will keep a copy")
+
+    set_disk_fault(:ok)
+    expect becomes_true(3s, () => not screen_of(editor).contains("Not saved"))
+    expect read_file("share/family.json") == martins_with(["One", "Two"])
   })
 }
 
