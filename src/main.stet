@@ -32,6 +32,11 @@ const time_to_keep_edits = time_to_stop - 1s
 // How long the last try at the chart's file has to itself, before a rescue begins beside it.
 const head_start = 2s
 
+// The screen reads no keys while it waits for a save, not even those that end the program. So it
+// only waits this long, and hardly at all once the disk is known to have stalled.
+const wait_for_save = 10s
+const wait_when_stalled = 100ms
+
 const retry_interval = 2s
 
 const alarm = Style { color: :white, background: :red, bold: true }
@@ -45,15 +50,20 @@ claim never uses files except [
 ]
 
 // The problem is why the last save failed, if it did.
-type State { app: App, problem: Text? = none }
+type State { app: App, problem: saver.Problem? = none }
+
+fn State.save(edit self) {
+  time_limit = if @problem is some(:unanswered) { wait_when_stalled } else { wait_for_save }
+  @problem = saver.save(@app, time_limit)
+}
 
 // Saves each edit at once. If that fails, it says so and keeps trying.
 fn autosave(edit state: State) {
-  if ui.has_changed("revision", "{state.app.revision}") { state.problem = saver.save(state.app) }
+  if ui.has_changed("revision", "{state.app.revision}") { state.save() }
   if state.problem is some(problem) {
-    ui.text("Not saved: {problem}", style: alarm)
+    ui.text("Not saved: {problem.message()}", style: alarm)
     ui.text("Quitting will keep a copy, in the folder where you started.", style: alarm)
-    if ui.every("retry", retry_interval) { state.problem = saver.save(state.app) }
+    if ui.every("retry", retry_interval) { state.save() }
   }
 }
 
@@ -78,8 +88,8 @@ fn keep_edits(app: App) -> Bool {
 
 // Either file's disk may be slow or may never answer, so this ends as soon as one has the chart.
 fn save_or_rescue(app: App) -> Bool {
-  last_try = tasks.limit_waits(head_start, () => saver.save(app))
-  problem = system.unquoted_line(last_try else return true)
+  last_try = saver.save(app, head_start) else return true
+  problem = system.unquoted_line(last_try.message())
   contents = chart_file.encode(app.sheet.family)
   name = tasks.cancel_when(() => storage.rescue(contents), () => retry_until_saved(app)) catch e {
     // The rescue was canceled because the chart is saved, or else only that save can still help.

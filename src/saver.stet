@@ -1,6 +1,7 @@
 // One task makes all the saves of the chart's file, in turn. So whoever asks for one can stop
 // waiting, as the screen does at a signal, while the save goes on. A save that was dropped instead
 // would keep its lock until the disk answered, and the next would have to start again.
+import tasks
 import server/mailbox
 import ./app { App }
 import ./sheet { Sheet }
@@ -11,6 +12,16 @@ pub data Revision { sheet: Frozen<Sheet>, number: Int }
 // Each reply is why that revision isn't saved, if it isn't.
 pub shared port Saver = mailbox.Mailbox<Revision, Text?>
 
+// An unanswered save may still succeed.
+pub type Problem = failed(Text) | unanswered
+
+pub fn Problem.message(self) -> Str {
+  match self {
+    :failed(reason) => reason
+    :unanswered => "the file didn't answer in time, so its disk is slow or it's busy"
+  }
+}
+
 // Makes the saves that are asked for, until it's canceled.
 pub fn serve(path: Path, take file: Storage) {
   mailbox.serve(Saver, revision => {
@@ -20,8 +31,11 @@ pub fn serve(path: Path, take file: Storage) {
 }
 
 // Waits until the chart is saved, and otherwise returns why it isn't.
-pub fn save(app: App) -> Text? {
-  mailbox.call(Saver, Revision { sheet: app.sheet, number: app.revision }) catch _ {
-    "the file didn't answer in time, so its disk is slow or it's busy"
+pub fn save(app: App, time_limit: Duration = forever) -> Problem? {
+  revision = Revision { sheet: app.sheet, number: app.revision }
+  reason = tasks.limit_waits(time_limit, () => mailbox.call(Saver, revision)) catch _ {
+    return :unanswered
   }
+
+  :failed(try reason)
 }

@@ -69,8 +69,9 @@ pub fn rescue(contents: Str) -> Text {
 
   var number = 1
   loop {
+    path: Path = "kinship-unsaved-{number}.json"
     cores.without_blocking(
-      () => io.save_new("kinship-unsaved-{number}.json", contents)
+      () => io.save_new(path, contents)
     ) catch io.Error { reason: :exists, .. } {
       number += 1
       continue
