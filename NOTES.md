@@ -1,5 +1,8 @@
 # Notes
 
+## Open question
+May the limit on files in package.stet go? While there is one, Stet's runtime makes the rename that ends each write on the program's only core. A disk that hangs in just that call therefore blocks the rescue, against rule 9. With `may edit anything` the rescue is made then too, but nothing at run time would keep the program to the chart and its rescue files. Until the owner decides, the limit stays, and README.md gives the gap.
+
 ## Rules that must always hold
 1. The degree between two people is the number of generations up to their nearest common ancestor and down again, and it's the same in both directions.
 2. No degree is ever counted through a birth family that a full adoption has cut. A simple adoption keeps both families.
@@ -9,7 +12,7 @@
 6. An edit changes only what it was asked to.
 7. My work is never lost silently: a chart reopens as I left it, and a file that's damaged, or that someone else has changed, is never overwritten. The owner accepts the one race that README.md describes.
 8. When a name that I type is like someone's, nobody is linked or added as a child, a parent or an adopter until I've chosen.
-9. However I end the program, short of killing it outright, my edits are in the chart's file or a whole rescue file, if either can be written. The owner accepts the frozen terminal that README.md describes.
+9. However I end the program, short of killing it outright, my edits are in the chart's file or a whole rescue file, if either can be written within a minute. The owner accepts the frozen terminal that README.md describes.
 10. A rescue never overwrites a file.
 11. Whichever days the dates stand for, anyone whom the two tests would then make an heir is listed, as an heir or to check. With nobody to check, the heirs are certain.
 12. Nobody is living with a date of death, or certainly dead before their birth.
@@ -45,5 +48,6 @@
 - The list of entries to merge is the jump's without the selected one, so it starts on the first match even among namesakes. At the question, `n` cancels as Esc does.
 - The picked person is dropped if they're marked as living or deleted, and isn't saved. If they're merged into another entry, that one is picked.
 - An empty file is a new chart, and a missing one isn't created until the first edit.
-- At the end, the last try at the chart's own file waits at most 2 seconds, and a further signal doesn't stop it or the rescue.
+- The minute for keeping edits applies after `q` and Ctrl-C too, from when the screen closes. A further signal doesn't stop the last try or the rescue.
+- Once a save has gone unanswered for 10 seconds, the screen takes edits without waiting for theirs, and says "Not saved" until the file answers.
 - A rescue file has the permissions of any new file, and not the chart's.
