@@ -7,7 +7,7 @@ import server/scenarios {
 }
 import ./chart { Name, Person }
 import ./chart_file
-import ./families { family_of, martin_family, with_dates }
+import ./families { family_of, martin_family, named, names, with_dates }
 import ./main
 import ./screens { dating, down, escape }
 
@@ -514,5 +514,43 @@ test "while the rescue hangs, the chart's file is tried for a minute, and then t
 
     expect (read_file("family.json") == martins_with(["Zed"])) == is_put_back
     expect has_printed_chart(editor) == not is_put_back
+  })
+}
+
+test "Esc and the next command are two keys, in one burst or during a slow save" with scenarios {
+  scenarios.run(main.main, autostart: false, () => {
+    editor = start_on_share()
+    press(editor, "/hugo\rcZoe", "New person: Zoe")
+    if each(false, true) {
+      set_disk_fault(:slow(1s))
+      for keys in ["\r", escape, "c"] {
+        editor.type_text(keys)
+        wait(300ms)
+      }
+
+      set_disk_fault(:ok)
+      wait(2s)
+    } else {
+      press(editor, "\r", "Other birth parent of Zoe")
+      editor.type_text("{escape}c")
+    }
+
+    press(editor, "Yves\r", "Other birth parent of Yves")
+    editor.type_text(escape)
+    expect becomes_true(1s, () => not screen_of(editor).contains("Other birth parent"))
+    saved = chart_file.decode(read_file("share/family.json") else "")
+    for child in ["Zoe", "Yves"] {
+      expect names(saved, saved.births.rights_of(named(saved, child))) == "Hugo Lambert"
+    }
+  })
+}
+
+test "Esc and an arrow in one burst close the dialog and move the selection" with scenarios {
+  scenarios.run(main.main, autostart: false, () => {
+    editor = start_on_share()
+    press(editor, "/hugo\rr", "Rename")
+    press(editor, "{escape}{down}", "╭ Paul Martin")
+    expect not screen_of(editor).contains("Rename")
+    expect read_file("share/family.json") == martins_with([])
   })
 }
