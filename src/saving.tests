@@ -9,7 +9,7 @@ import ./chart { Name, Person }
 import ./chart_file
 import ./families { family_of, martin_family, named, names, with_dates }
 import ./main
-import ./screens { dating, down, escape }
+import ./screens { dating, down, end, escape, up }
 
 fn screen_of(editor: HostProcess) -> Text {
   var pane = tui.Pane.new(80, 24, 0)
@@ -552,5 +552,64 @@ test "Esc and an arrow in one burst close the dialog and move the selection" wit
     press(editor, "{escape}{down}", "╭ Paul Martin")
     expect not screen_of(editor).contains("Rename")
     expect read_file("share/family.json") == martins_with([])
+  })
+}
+
+// Returns what's on the screen and in the file, and any exit code, after these bursts of keys.
+fn after_typing(file: Str, bursts: [Str]) -> (Text, Text?, Int?) {
+  write_file(file, martins_with([]))
+  editor = start_command(file, has_terminal: true)
+  for keys in bursts {
+    editor.type_text(keys)
+    wait(1s)
+  }
+
+  outcome = (screen_of(editor), read_file(file), editor.exit_code())
+  editor.signal(:kill)
+  outcome
+}
+
+// Each opens a dialog, and the last opens none.
+const openings: [Str] = ["a", "r", "d", "b", "cZoe\r", "s", "f", "u", "e", "m", "m\r", "/", "?", ""]
+
+// The commands, and the other keys that do something on the chart.
+const next_keys: [Str] = [
+  "a",
+  "r",
+  "d",
+  "l",
+  "e",
+  "c",
+  "b",
+  "s",
+  "f",
+  "u",
+  "m",
+  "n",
+  "o",
+  "y",
+  "/",
+  "?",
+  "q",
+  "\r",
+  "\t",
+  "\x03",
+  escape,
+  up,
+  down,
+  end,
+  "\x1bOB",
+  "\x1b[<0;5;3M",
+]
+
+test "whatever command follows Esc in any dialog, it does the same at once as after a pause" (
+  opening: u8,
+  next: u8,
+) with scenarios {
+  scenarios.run(main.main, autostart: false, () => {
+    before = "/hugo\r{openings[opening % openings.size]}"
+    key = next_keys[next % next_keys.size]
+    expect after_typing("quick.json", [before, "{escape}{key}"])
+      == after_typing("slow.json", [before, escape, key])
   })
 }
