@@ -18,6 +18,7 @@ May the limit on files in package.stet go? While there is one, Stet's runtime ma
 12. Nobody is living with a date of death, or certainly dead before their birth.
 13. A merge keeps every link and date of both entries, and changes nothing else.
 14. A merge that's refused or cancelled changes nothing.
+15. Esc is never lost, however soon my next command follows.
 
 ## Other rules
 - Heirs are collateral only. Ancestors and descendants are listed apart, under the heirs: the living if there's no date of death, and otherwise the survivors and then those in doubt.

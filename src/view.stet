@@ -10,6 +10,9 @@ import ./sheet { Sheet }
 import ./widgets { hint_line, listed_person, marked_name, muted, refusal_style }
 import ./wording
 
+// A terminal sends Alt with a key as Esc and that key, so reading Alt would lose a quick Esc.
+pub const options = ui.Options { uses_alt: false }
+
 const heir_style = Style { color: :green, bold: true }
 const doubt_style = Style { color: :yellow, bold: true }
 const half_blood_style = Style { color: :yellow }
