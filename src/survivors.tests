@@ -1,5 +1,5 @@
 // Types dates into the example chart at 80 by 24, and reads Claire's heirs back off the screen.
-import ./families { martin_family, with_dates }
+import ./families { martin_family, named, with_dates }
 import ./screens { Screen, dating, down, escape, panel }
 
 const emile = "★ Émile Martin half-blood"
@@ -260,4 +260,21 @@ test "an unknown birth goes by a birth that's cut, and not by an adoption" {
   screen.date("Lucie", "1960", "")
   expect screen.collaterals() == only_hugo
   expect screen.about("Inès").contains("Out: born too late, as a descendant of Lucie Garnier")
+}
+
+test "after Enter, e dates the person whose heirs are shown, and n goes to the first heir" {
+  var screen = screens.open(martin_family())
+  _ = screen.press("/cla\r\r")
+  expect screen.answer().last_items(2) == [emile, ines]
+  expect screen.selected_name() == "Claire Martin"
+  expect screen.press("e").contains("Dates of Claire Martin")
+  expect screen.press("\t2020-03-15\r").contains("Died 2020-03-15")
+  expect screen.app.sheet.family.is_living(named(screen.app.sheet.family, "Émile Martin"))
+
+  _ = screen.press("\r")
+  expect screen.selected_name() == "Claire Martin"
+  for name in ["Émile", "Inès", "Luc", "Marc", "Jeanne", "Émile"] {
+    _ = screen.press("n")
+    expect screen.selected_name().starts_with("{name} ")
+  }
 }
