@@ -261,6 +261,28 @@ test "it does for distant cousins too, whom a generated chart is too small to ho
   check_screen(family_of("{clauses}; Pat born Pb5; Pip simple Pb5; Pru born Pat"), "Pa5")
 }
 
+test "Enter never moves the selection, and n then goes to the first who is listed" (
+  links: [Link; 12],
+  living: [Bool; 7],
+  lives: [Life; 7],
+  is_dated: Bool,
+) {
+  family = tangle(links, living)
+  var screen = screens.open(if is_dated { with_lives(family, lives) } else { family })
+  for row in 0..screen.app.sheet.outline.rows.size {
+    screen.app.row = row
+    person = screen.app.selected() else panic("every row shows someone")
+    _ = screen.press("\r")
+    expect screen.app.row == row and screen.app.selected() == person
+    if screen.app.sheet.family.is_living(person) { continue }
+
+    found = heirs.succession(screen.app.sheet.family, person)
+    _ = screen.press("n")
+    expect screen.app.sheet.picked() == person
+    expect screen.app.selected() == ((found.heirs + found.to_check).first() else person)
+  }
+}
+
 // Returns the chart's marks from top to bottom, without its guides or its names.
 fn marks_of(text: Str) -> List<Text> {
   signs = ["†", "↔", "(simple)", "(full)", "(cut)", "◆", "deceased", "★", "?", "half"]
