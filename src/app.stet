@@ -71,7 +71,7 @@ pub fn App.select_other_place(edit self) {
   @row = rows[(at + 1) % rows.size]
 }
 
-// Shows the heirs of this person, and selects the first of them.
+// Shows the heirs of this person. The selection stays, since the next edit is often their date.
 pub fn App.pick(edit self, person: PersonId) {
   if @sheet.family.is_living(person) {
     @notice = :refused("{@sheet.family.name_of(person)} is living, and so has no heirs yet.")
@@ -79,7 +79,6 @@ pub fn App.pick(edit self, person: PersonId) {
   }
 
   @sheet = Frozen.of(Sheet.new(copy @sheet.family, person))
-  _ = @select_next_heir()
 }
 
 // Goes through the heirs and then those to check. Returns the position among them all, or none if

@@ -49,7 +49,7 @@ test "d deletes only after y" {
 
 test "the heirs follow each edit" {
   var screen = screens.open(family_of(martins))
-  expect screen.press("/claire\r\r").contains("1 heir at degree 2")
+  expect screen.press("/claire\r\rn").contains("1 heir at degree 2")
   expect screen.press("l").contains("No living collateral relative.")
   expect screen.press("l").contains("★ Marc")
   expect screen.press("/anne\rdy/marc\r").contains("sibling, half-blood")
@@ -70,7 +70,7 @@ test "a family is entered from nothing, and its heirs are named" {
   expect screen.press("cMarc\r\r").contains("Marc: Born to Anne and Paul.")
   _ = screen.press("cLuc\r{escape}")
   expect screen.press("/claire\rl\r").contains("2 heirs at degree 2")
-  expect screen.press("").contains("Luc has no second parent")
+  expect screen.press("n").contains("Luc has no second parent")
   expect screen.press("bSophie\r").contains("Luc: Born to Paul and Sophie.")
   expect screen.press("sEve\r").contains("Eve adopts Luc. Birth ties are kept.")
   expect screen.press("").contains("2 heirs at degree 2")

@@ -78,13 +78,13 @@ test "a merge is in the file by the time it's shown, and reopens the same" with 
     press(editor, "/anne roux\rmAnne Martin\ry", "Merged Anne Martin into Anne Roux.")
     saved = read_file("family.json") else ""
     expect chart_file.decode(saved).people.size() == 18
-    press(editor, "/claire\r\r", "sibling, whole blood")
+    press(editor, "/claire\r\rn", "sibling, whole blood")
     shown = screens.panel(screen_of(editor), "Heirs of")
     editor.type_text("q")
     expect editor.wait_for_exit(1s) == 0
 
     reopened = start_editor()
-    press(reopened, "/claire\r\r", "sibling, whole blood")
+    press(reopened, "/claire\r\rn", "sibling, whole blood")
     expect screens.panel(screen_of(reopened), "Heirs of") == shown
     expect read_file("family.json") == saved
   })

@@ -39,9 +39,9 @@ fn heirs_of_ann(clauses: Str) -> screens.Screen {
   screen
 }
 
-test "Enter shows the heirs, the degrees and the first heir's path" {
+test "Enter shows the heirs and the degrees, and n the first heir's path" {
   var screen = heirs_of_ann(estate)
-  expect screen.press("").lines()[..16].join("\n") == """
+  expect screen.press("n").lines()[..16].join("\n") == """
     ╭ Family chart: 8 people ───────────────────╮╭ Heirs of Ann ───────────────────╮
     │Dad †                             1°       ││The date of death is missing.    │
     │+ Mum                             1°       ││2 heirs at degree 2              │
@@ -63,7 +63,7 @@ test "Enter shows the heirs, the degrees and the first heir's path" {
 
 test "n goes round the heirs, and explains half blood" {
   var screen = heirs_of_ann(estate)
-  text = screen.press("n")
+  text = screen.press("nn")
   expect text.contains("Degree 2: sibling, half-blood") and text.contains("2 ↓ Cy")
   expect text.contains("Ann and Cy share only Dad.")
   _ = screen.press("n")
@@ -72,13 +72,13 @@ test "n goes round the heirs, and explains half blood" {
 
 test "a sibling who was fully adopted isn't related" {
   var screen = heirs_of_ann(estate)
-  expect screen.press(down).contains("Not related to Ann.") and screen.selected_name() == "Di"
+  expect screen.press("n{down}").contains("Not related to Ann.") and screen.selected_name() == "Di"
 }
 
 test "a long list of heirs scrolls to the selected one" {
   siblings = List.filled_by(20, n => "Sib{n.zero_pad(2)} born Dad")
   var screen = heirs_of_ann("Ann† born Dad†; {siblings.join(";")}")
-  expect screen.press("n".repeat(19)).contains("★ Sib19")
+  expect screen.press("n".repeat(20)).contains("★ Sib19")
   expect screen.press("/ann\r\r").contains("★ Sib00")
 }
 
@@ -348,7 +348,7 @@ test "the lists have years, and shorten half-blood before a name" {
   var screen = screens.open(with_dates(martin_family(), "Émile Martin 1980..; Inès Garnier 1985.."))
   expect panel(screen.press("/cla\r\r"), "Heirs of").last_items(2)
     == ["★ Émile Martin 1980– half-blood", "★ Inès Garnier 1985–"]
-  expect screen.press("r-Haddad\r").contains("★ Émile Martin-Haddad 1980– half")
+  expect screen.press("nr-Haddad\r").contains("★ Émile Martin-Haddad 1980– half")
 }
 
 test "at 80 by 24, full lists of long names keep their marks, and n scrolls to each person" {
@@ -364,7 +364,7 @@ test "at 80 by 24, full lists of long names keep their marks, and n scrolls to e
   text = screen.press("/ann\r\r")
   for n in 0..12 {
     (mark, ending) = if n < 6 { ("★", "<1950–2021 half") } else { ("?", "<1950–≤2020 2°") }
-    rows = panel(screen.press(if n == 0 { "" } else { "n" }), "Heirs of")
+    rows = panel(screen.press("n"), "Heirs of")
     expect rows.any(
       row => row.starts_with("{mark} S{n.zero_pad(2)}") and row.ends_with("… † {ending}")
     )

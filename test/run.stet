@@ -81,11 +81,11 @@ fn village() -> Text {
 
 fn main() {
   run_editor([("aPaul\rcClaire\rAnne\rcLuc\rSophie\r/claire\rl", "Marked Claire as deceased.")])
-  run_editor([("/claire\r\r", "sibling, half-blood"), ("fEve\r", "No living collateral")])
+  run_editor([("/claire\r\rn", "sibling, half-blood"), ("fEve\r", "No living collateral")])
 
   io.save("family.json", village())
-  run_editor([("/p0\r\r", "1 heir at degree 2"), ("l", "at degree 4")])
-  run_editor([("/p0\re1950\t2020-03\r\r", "provisional"), ("e\t2021\r", "Survived P0.")])
+  run_editor([("/p0\r\rn", "1 heir at degree 2"), ("l", "at degree 4")])
+  run_editor([("/p0\re1950\t2020-03\r\r", "provisional"), ("ne\t2021\r", "Survived P0.")])
   run_editor([("/p19999\rmp2\ry", "Not merged"), ("mp19998\ry", "19,999 people")])
 
   close_terminal_with_unsaved_edit()
