@@ -86,6 +86,7 @@ fn main() {
   io.save("family.json", village())
   run_editor([("/p0\r\rn", "1 heir at degree 2"), ("l", "at degree 4")])
   run_editor([("/p0\re1950\t2020-03\r\r", "provisional"), ("ne\t2021\r", "Survived P0.")])
+  run_editor([("/p19600\re2030\r/p0\r\r/p1\r", "Out: born too late")])
   run_editor([("/p19999\rmp2\ry", "Not merged"), ("mp19998\ry", "19,999 people")])
 
   close_terminal_with_unsaved_edit()
