@@ -27,7 +27,6 @@ proof fn go_by_themselves(family: Chart, people: Set<PersonId>, death: Date, ans
 
   claim every person in people { has_birth(family, person, death, answer) } by {
     prove is_undated(family, Lineage { people: [person] })
-    prove goes_by(family, person, person)
   }
 }
 
