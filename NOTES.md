@@ -33,13 +33,18 @@
 - A child has at most two birth parents, and any number of adoptive ones. Recording the other kind of adoption by the same parent converts it.
 - A birth that's cut still counts when a link is refused for making someone their own ancestor.
 - The picked person is dropped if they're marked as living or deleted, and isn't saved.
+- Deleting a child's last full adopter brings back the birth that was cut, though the question only says that the links go.
 - A merge is refused at `y`, with the first reason that applies, in this order: the birth parents, the dates of birth, the dates of death, the adoptions, a death before the birth, and descent.
 - A link that both merged entries had is kept once. A birth and an adoption are different links, and both are kept.
+- A child's two birth parents merge with no warning, which leaves the child with one, and may make their siblings half-blood.
+- The question before a merge gives only the years and shortens the parents' names, so its two lines can look the same.
 - The list of entries to merge is the jump's without the selected one, so it starts on the first match even among namesakes. At the question, `n` cancels as Esc does.
 
 ### Names
 - Two names are the *same* if they differ only in case, spacing or invisible characters. They're *alike* if they have the same letters and digits in the same order, ignoring case and accents. Any mark that takes no room of its own counts as an accent, and the Turkish ı and İ count as i. Names with no letters or digits, such as "?", are all alike.
 - A search lists those of the same name first, then those whose name is alike, and then its other matches. The jump starts on the first.
+- A search for part of a name doesn't notice other spellings, so `d'orm` doesn't find d’Ormesson, and `coeur` doesn't find Cœur.
+- The terminal has to send UTF-8. One that sends Latin-1 loses the accented letters, so René Lefèvre is added as "Ren Lefvre".
 - When a child, a parent or an adopter has to be chosen among names that are alike, a click chooses a row as the arrows do, and changing the text forgets the choice. Any other name is a new person unless a match is chosen.
 - A typed name of only spaces and invisible characters, control characters among them, counts as nothing typed. A saved chart may still have one, and renaming that person starts from an empty field.
 
@@ -47,9 +52,12 @@
 - People are listed alphabetically.
 - Beside a name in a list or a path, a birth alone is 1950–, and a death alone is –2021. `<2020` stays as it is, but `<2020-03` is ≤2020, since it may be in 2020.
 - A name that's too long for its row, on the chart or in a list, is shortened, and its marks and years are kept. Beside years, "half-blood" becomes "half" before an heir's name is shortened.
+- In a deep family the chart scrolls sideways to the selected person, and the names of older generations lose their beginning, or all but their marks, with no `…`.
 
 ### Files
 - An empty file is a new chart, and a missing one isn't created until the first edit.
+- A save numbers the people from 1, so the first edit changes the ids of a file that was written by hand.
+- A save parts the chart from its hard links, which keep the old chart, with no warning.
 - Once a save has gone unanswered for 10 seconds, the screen takes edits without waiting for theirs, and says "Not saved" until the file answers.
 - The minute for keeping edits applies after `q` and Ctrl-C too, from when the screen closes. A further signal doesn't stop the last try or the rescue.
 - A rescue file has the permissions of any new file, so it may be less private than the chart.
