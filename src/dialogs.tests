@@ -1,6 +1,6 @@
 import ./chart_file
 import ./families { family_of, martin_family, with_dates }
-import ./screens { dating, down, escape, up }
+import ./screens { dating, down, escape, panel, up }
 
 const martins = "Claire† born Paul Anne; Marc born Paul Anne; Marcel born Sophie"
 
@@ -201,4 +201,55 @@ test "a death can't be before the birth, and keeps a person deceased until it's 
   expect refused.contains("Hugo Lambert †") and screen.app.revision == 1
   expect screen.press("e\t\x15\r").contains("Hugo Lambert †")
   expect not screen.press("l").contains("Hugo Lambert †")
+}
+
+test "the other parent is first offered from those who have had a child with the first" {
+  var screen = screens.open(martin_family())
+  listed = panel(screen.press("/paul\rcZed\r"), "Other birth parent of Zed")
+  expect listed.filter(line => line.contains("parent of"))
+    == ["Anne Roux † parent of Claire Martin and Marc Martin", "Sophie Blanc parent of Luc Martin"]
+
+  expect screen.press("{down}\r").contains("Zed: Born to Paul Martin and Sophie Blanc.")
+}
+
+test "a birth that was cut counts again once the last full adopter is deleted" {
+  var screen = screens.open(martin_family())
+  expect panel(screen.press("/claire\r\r/bernard\rdy"), "Heirs of")[1..]
+    == ["2 heirs at degree 3", "★ Émile Martin half-blood", "★ Inès Garnier"]
+
+  expect panel(screen.press("/yvonne\rdy"), "Heirs of")[1..]
+    == ["1 heir at degree 2", "★ Denis Faure"]
+  expect screen.press("n").contains("Degree 2: sibling, whole blood")
+}
+
+test "u lists births and then adoptions, and a birth stays cut while a full adoption is left" {
+  var screen = screens.open(martin_family())
+  expect panel(screen.press("/denis\ru"), "Unlink Denis Faure")[..4] == [
+    "birth to Anne Roux †",
+    "birth to Paul Martin †",
+    "full adoption by Bernard Faure †",
+    "full adoption by Yvonne Faure",
+  ]
+
+  text = screen.press("{down}{down}\r")
+  expect text.contains("Unlinked Denis Faure from Bernard Faure.")
+  expect text.contains("Denis Faure (cut)")
+}
+
+test "n closes the question before a deletion, and ? closes the help" {
+  var screen = screens.open(martin_family())
+  before = screen.press("/hugo\r")
+  expect screen.press("d").contains("Delete Hugo Lambert?")
+  expect screen.press("n") == before and before.contains("18 people")
+  expect screen.press("?").contains("╭ Help") and screen.press("?") == before
+}
+
+test "s and f say what their adoption does" {
+  var screen = screens.open(martin_family())
+  (key, effect) = each(
+    ("s", "A simple adoption keeps the birth family too."),
+    ("f", "A full adoption cuts all ties to the birth family."),
+  )
+
+  expect screen.press("/hugo\r{key}").contains(effect)
 }

@@ -105,3 +105,21 @@ test "it says so if there's no terminal" {
   Terminal.attached = false
   expect main() == 1 and Log.lines.any(line => line.contains("can't use the terminal"))
 }
+
+test "a file in which someone is their own ancestor is refused, and left alone" {
+  run_as_written()
+  saved = `
+    {"people":[
+    {"id":1,"name":"A","is_living":true,"born_to":[2]},
+    {"id":2,"name":"B","is_living":true,"adoptions":[{"by":1,"kind":"full"}]}]}
+    `
+  Fs.files["family.json"] = copy saved.bytes
+  expect main() == 1 and Fs.files["family.json"] == saved
+  expect Log.lines.any(line => line.contains("nobody can be their own ancestor"))
+}
+
+test "it takes exactly one file" {
+  run_as_written()
+  Env.arguments = each<List<Text>>([], ["one.json", "two.json"])
+  expect main() == 2
+}

@@ -104,6 +104,46 @@ test "a merge that's refused or cancelled doesn't write the file" with scenarios
   })
 }
 
+test "a file that was written by hand keeps its ids until the first edit" with scenarios {
+  scenarios.run(main.main, autostart: false, () => {
+    by_hand = `
+      {"people":[
+      {"id":1001,"name":"Ann","is_living":false,"born_to":[7]},
+      {"id":2002,"name":"Bo","is_living":true,"adoptions":[{"by":7,"kind":"simple"}]},
+      {"id":7,"name":"Cy","is_living":true}]}
+      `
+    write_file("family.json", by_hand)
+    editor = start_editor()
+    press(editor, "/ann\r\r", "Heirs of Ann")
+    expect screens.panel(screen_of(editor), "Heirs of")[1..4]
+      == ["1 heir at degree 2", "★ Bo half-blood", "Living in the direct line: 1"]
+    expect read_file("family.json") == by_hand
+
+    press(editor, "/cy\rl", "Marked Cy as deceased.")
+    expect (read_file("family.json") else "").words().list().join("")
+      == `{"people":[{"id":1,"name":"Ann","is_living":false,"born_to":[3],"adoptions":[]},`
+        + `{"id":2,"name":"Bo","is_living":true,"born_to":[],"adoptions":[{"by":3,"kind":"simple"}]},`
+        + `{"id":3,"name":"Cy","is_living":false,"born_to":[],"adoptions":[]}]}`
+  })
+}
+
+test "a file of no bytes stays so, since the keys for a person do nothing on an empty chart"
+    with scenarios {
+  scenarios.run(main.main, autostart: false, () => {
+    write_file("family.json", "")
+    editor = start_editor()
+    before = screen_of(editor)
+    for key in ["\r", "n", "o", "d", "e", "m", "u", "c"] {
+      editor.type_text(key)
+      wait(1s)
+      expect screen_of(editor) == before and before.contains("The chart is empty.")
+    }
+
+    editor.type_text("q")
+    expect editor.wait_for_exit(1s) == 0 and read_file("family.json") == ""
+  })
+}
+
 test "a save that fails is tried again until it works, with no key pressed" with scenarios {
   scenarios.run(main.main, autostart: false, () => {
     editor = start_editor()
@@ -117,6 +157,13 @@ test "a save that fails is tried again until it works, with no key pressed" with
       set_disk_fault(:ok)
       expect becomes_true(3s, () => is_saved(after) and not screen_of(editor).contains("Not saved"))
     }
+  })
+}
+
+test "--help ends the program at once, with the usage" with scenarios {
+  scenarios.run(main.main, autostart: false, () => {
+    ran = scenarios.run_command("--help")
+    expect ran.exit_code == 0 and ran.stdout.contains("usage: kinship FILE")
   })
 }
 

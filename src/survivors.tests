@@ -278,3 +278,20 @@ test "after Enter, e dates the person whose heirs are shown, and n goes to the f
     expect screen.selected_name().starts_with("{name} ")
   }
 }
+
+test "after a death with no earliest day, the undated child of someone dated is in doubt" {
+  family = with_dates(martin_family(), "Nadia Haddad 1950..; Claire Martin ..<2020")
+  var screen = screens.open(family, (80, 40))  // tall enough for the whole explanation
+  _ = screen.press("/claire\r\r")
+  expect screen.answer()[..4]
+    == ["Died <2020 provisional", "1 heir at degree 3", ines, "To check: 4"]
+  for name in ["Inès", "Luc", "Marc", "Émile", "Jeanne"] {
+    _ = screen.press("n")
+    expect screen.selected_name().starts_with("{name} ")
+  }
+
+  expect screen.about("Émile").contains(
+    "In doubt: check the date of Nadia Haddad's birth (1950) and of Claire Martin's death (<2020). "
+      + "They descend from Nadia Haddad, who may have been born too late."
+  )
+}
