@@ -1,36 +1,17 @@
 // Runs the real main on a simulated machine, where the file can be looked at while the editor runs.
 import sim
-import extra/tui
 import server/scenarios {
-  HostProcess, becomes_true, main_host, power_loss, read_file, remove_file, set_disk_fault,
-  start_command, wait, write_file,
+  HostProcess, becomes_true, main_host, power_loss, read_file, remove_file, set_disk_fault, wait,
+  write_file,
 }
-import ./chart { Name, Person }
 import ./chart_file
-import ./families { family_of, martin_family, named, names, with_dates }
+import ./editors {
+  Ending, add_after_move, end_by, has_printed_chart, is_saved, last_words, martins_with, on_share,
+  press, rescue_file, screen_of, start_editor, start_on_martins,
+}
+import ./families { family_of, named, names, with_dates }
 import ./main
 import ./screens { dating, down, end, escape, up }
-
-fn screen_of(editor: HostProcess) -> Text {
-  var pane = tui.Pane.new(80, 24, 0)
-  _ = pane.push(editor.terminal_output().bytes)
-  pane.frame(0).text()
-}
-
-fn press(editor: HostProcess, keys: Str, expected: Str) {
-  editor.type_text(keys)
-  expect becomes_true(1s, () => screen_of(editor).contains(expected))
-}
-
-fn start_editor() -> HostProcess {
-  editor = start_command("family.json", has_terminal: true)
-  press(editor, "", "Family chart")
-  editor
-}
-
-fn is_saved(clauses: Str) -> Bool {
-  read_file("family.json") == chart_file.encode(family_of(clauses))
-}
 
 test "each kind of edit is in the file by the time it's shown, and survives a power cut"
     with scenarios {
@@ -72,8 +53,7 @@ test "dates are in the file by the time they're shown, and refused ones never ar
 
 test "a merge is in the file by the time it's shown, and reopens the same" with scenarios {
   scenarios.run(main.main, autostart: false, () => {
-    write_file("family.json", martins_with([]))
-    editor = start_editor()
+    editor = start_on_martins()
     press(editor, "/marc\ru\rbAnne Martin\rl", "19 people")
     press(editor, "/anne roux\rmAnne Martin\ry", "Merged Anne Martin into Anne Roux.")
     saved = read_file("family.json") else ""
@@ -174,13 +154,7 @@ test "an edit that's still unsaved gets a last try, however the editor ends" wit
     press(editor, "aAnn\r", "Not saved")
     is_mended = each(true, false)
     if is_mended { set_disk_fault(:ok) }
-    match each(0..4) {
-      0 => editor.type_text("q")
-      1 => editor.type_text("\x03")
-      2 => editor.signal(:term)
-      else => editor.signal(:hup)
-    }
-
+    end_by(editor, each(Ending.all))
     expect editor.wait_for_exit(1s) is not none
     expect is_saved("Ann") == is_mended
     expect editor.stdout().contains(`"name": "Ann"`) == not is_mended
@@ -222,27 +196,6 @@ test "of two editors that save at once, one keeps its edit and the other is told
   })
 }
 
-// The example chart as it's saved, with these people added.
-fn martins_with(added: [Str]) -> Text {
-  var family = martin_family()
-  for name in added { _ = family.add(Person { name: Name(name) }) }
-  chart_file.encode(family)
-}
-
-// Opens the example chart, moves its file to moved.json, and adds someone.
-fn add_after_move(name: Str) -> HostProcess {
-  write_file("family.json", martins_with([]))
-  editor = start_editor()
-  write_file("moved.json", martins_with([]))
-  remove_file("family.json")
-  press(editor, "a{name}\r", "Not saved")
-  editor
-}
-
-fn has_printed_chart(editor: HostProcess) -> Bool { editor.stdout().contains(`"people"`) }
-
-fn last_words(editor: HostProcess) -> Text { editor.stderr().lines().last() else "" }
-
 test "a chart whose file was moved is kept when the terminal closes, and again at q"
     with scenarios {
   scenarios.run(main.main, autostart: false, () => {
@@ -262,7 +215,7 @@ test "a chart whose file was moved is kept when the terminal closes, and again a
       == "kinship: the chart isn't saved, so a copy is in kinship-unsaved-2.json: "
         + "another program has changed the file"
 
-    press(start_command("kinship-unsaved-1.json", has_terminal: true), "", "19 people")
+    expect screen_of(start_editor("kinship-unsaved-1.json")).contains("19 people")
   })
 }
 
@@ -279,34 +232,7 @@ test "a file that's put back gets the edit, and a full disk has the chart printe
   })
 }
 
-type Ending = q | ctrl_c | end_of_input | term | hangup | int | quit
-
-fn is_typed(ending: Ending) -> Bool { ending is :q | :ctrl_c | :end_of_input }
-
-// Returns the exit code that it gives an editor whose edits are saved.
-fn end_by(editor: HostProcess, ending: Ending) -> Int {
-  match ending {
-    :q => editor.type_text("q")
-    :ctrl_c => editor.type_text("\x03")
-    :end_of_input => editor.close_input()
-    :term => editor.signal(:term)
-    :hangup => editor.signal(:hup)
-    :int => editor.signal(:int)
-    :quit => editor.signal(:quit)
-  }
-
-  match ending {
-    :q => 0
-    :ctrl_c | :end_of_input | :int => 130
-    :term => 143
-    :hangup => 129
-    :quit => 131
-  }
-}
-
 type Trouble = no_trouble | moved | changed | denied
-
-fn rescue_file(number: Int) -> Text? { read_file("kinship-unsaved-{number}.json") }
 
 test "however the editor ends, the edits are in the chart's file or the first free rescue file" (
   ending: Ending,
@@ -334,15 +260,15 @@ test "however the editor ends, the edits are in the chart's file or the first fr
 
     press(editor, "bBo\r", "Born to Bo")
     expect screen_of(editor).contains("Quitting will keep a copy") == (trouble is not :no_trouble)
-    usual_code = end_by(editor, ending)
+    end_by(editor, ending)
     code = editor.wait_for_exit(1s)
     if trouble is :no_trouble {
-      expect is_saved("Ann born Bo") and code == usual_code
+      expect is_saved("Ann born Bo") and code == ending.saved_code
     } else {
       free = is_taken.find(false) else 3
       expected[free] = chart_file.encode(family_of("Ann born Bo"))
       expect last_words(editor).contains("kinship-unsaved-{free + 1}.json")
-      expect code == if is_typed(ending) { 1 } else { usual_code }
+      expect code == ending.unsaved_code
     }
 
     expect List.filled_by(5, at => rescue_file(at + 1)) == expected
@@ -354,7 +280,7 @@ test "a further signal doesn't cut the rescue short" (ending: Ending) with scena
   scenarios.run(main.main, autostart: false, () => {
     editor = add_after_move("Zoé")
     set_disk_fault(:slow(500ms))
-    _ = end_by(editor, ending)
+    end_by(editor, ending)
     wait(300ms)
     editor.signal(each(:int, :term, :hup, :quit))
     expect editor.wait_for_exit(5s) is not none and rescue_file(1) == martins_with(["Zoé"])
@@ -397,42 +323,33 @@ test "an editor that's stuck in the middle of a save doesn't hold up another's r
   })
 }
 
-// Opens the example chart in a folder of its own, whose disk can hang while the starting folder's
-// doesn't.
-fn start_on_share() -> HostProcess {
-  write_file("share/family.json", martins_with([]))
-  editor = start_command("share/family.json", has_terminal: true)
-  press(editor, "", "Family chart")
-  editor
-}
-
 test "edits that couldn't be saved are rescued after the chart's disk has hung" with scenarios {
   scenarios.run(main.main, autostart: false, () => {
-    editor = start_on_share()
-    remove_file("share/family.json")
+    editor = start_on_martins(on_share)
+    remove_file(on_share)
     press(editor, "aOne\r", "Not saved")
     press(editor, "aTwo\r", "Added Two")
     set_disk_fault(:stalled("share"))
     wait(3s)
-    editor.signal(each(:hup, :term))
+    end_by(editor, each(Ending.hangup, :term))
     expect editor.wait_for_exit(15s) is not none and rescue_file(1) == martins_with(["One", "Two"])
   })
 }
 
 test "an edit whose own save hangs is rescued" with scenarios {
   scenarios.run(main.main, autostart: false, () => {
-    editor = start_on_share()
-    set_disk_fault(:stalled("share/family.json"))
+    editor = start_on_martins(on_share)
+    set_disk_fault(:stalled(on_share))
     editor.type_text("aOne\r")
     wait(3s)
-    editor.signal(each(:hup, :term))
+    end_by(editor, each(Ending.hangup, :term))
     expect editor.wait_for_exit(15s) is not none and rescue_file(1) == martins_with(["One"])
   })
 }
 
 // What stops answering, and for good.
 table Hang   | path: Str {
-  chart_file | "share/family.json"
+  chart_file | on_share
   chart_disk | "share"
 }
 
@@ -443,10 +360,10 @@ test "whenever the chart's disk hangs, and however the editor ends, the edits ar
   hung_for: u8,
 ) with scenarios {
   scenarios.run(main.main, autostart: false, () => {
-    editor = start_on_share()
+    editor = start_on_martins(on_share)
     press(editor, "aOne\r", "Added One")
     if is_already_failing {
-      write_file("share/family.json", "shopping list")
+      write_file(on_share, "shopping list")
       press(editor, "aTwo\r", "Not saved")
       set_disk_fault(:stalled(hang.path))
     } else {
@@ -456,11 +373,10 @@ test "whenever the chart's disk hangs, and however the editor ends, the edits ar
     }
 
     wait(Duration.from_ms(Int(hung_for) * 500))
-    usual_code = end_by(editor, ending)
+    end_by(editor, ending)
 
     // A key isn't read until the screen has stopped waiting for the save.
-    (limit, code) = if is_typed(ending) { (15s, 1) } else { (3s, usual_code) }
-    expect editor.wait_for_exit(limit) == code
+    expect editor.wait_for_exit(if ending.is_typed { 15s } else { 3s }) == ending.unsaved_code
     expect rescue_file(1) == martins_with(["One", "Two"]) and not has_printed_chart(editor)
     expect last_words(editor).contains("a copy is in kinship-unsaved-1.json")
   })
@@ -469,7 +385,7 @@ test "whenever the chart's disk hangs, and however the editor ends, the edits ar
 test "the screen says so when a save hangs, takes edits, and saves them once the disk answers"
     with scenarios {
   scenarios.run(main.main, autostart: false, () => {
-    editor = start_on_share()
+    editor = start_on_martins(on_share)
     set_disk_fault(:stalled("share"))
     editor.type_text("aOne\r")
     expect becomes_true(11s, () => screen_of(editor).contains("Not saved: the file didn't answer"))
@@ -479,18 +395,18 @@ test "the screen says so when a save hangs, takes edits, and saves them once the
 
     set_disk_fault(:ok)
     expect becomes_true(3s, () => not screen_of(editor).contains("Not saved"))
-    expect read_file("share/family.json") == martins_with(["One", "Two"])
+    expect read_file(on_share) == martins_with(["One", "Two"])
   })
 }
 
 // Whether the chart with these people added is in its own file or in the first rescue file.
 fn is_kept(added: [Str]) -> Bool {
-  [read_file("share/family.json"), rescue_file(1)].has(martins_with(added))
+  [read_file(on_share), rescue_file(1)].has(martins_with(added))
 }
 
 test "with everything saved, a signal ends the editor at once, with no rescue" with scenarios {
   scenarios.run(main.main, autostart: false, () => {
-    editor = start_on_share()
+    editor = start_on_martins(on_share)
     press(editor, "aZed\r", "Added Zed")
     editor.signal(:term)
     expect editor.wait_for_exit(100ms) == 143 and is_kept(["Zed"]) and rescue_file(1) is none
@@ -509,12 +425,12 @@ test "on a slow disk, the edits reach whichever file can take them, and then the
   percent_done: u8,
 ) with scenarios {
   scenarios.run(main.main, autostart: false, () => {
-    editor = start_on_share()
+    editor = start_on_martins(on_share)
     if writable is :chart_only {
       main_host().edit_disk(disk => disk.denied.push("kinship-unsaved-1.json"))
     }
 
-    if writable is :rescue_only { write_file("share/family.json", "shopping list") }
+    if writable is :rescue_only { write_file(on_share, "shopping list") }
 
     // Writing either file takes two syncs, and the ending comes at any point of the save.
     writing_time = Duration.from_seconds(2 * seconds)
@@ -524,14 +440,14 @@ test "on a slow disk, the edits reach whichever file can take them, and then the
     set_disk_fault(:slow(writing_time / (2 * writes)))
     editor.type_text("aZed\r")
     wait(100ms + writing_time * (percent_done % 100) / (100 * writes))
-    usual_code = end_by(editor, ending)
+    end_by(editor, ending)
     code = editor.wait_for_exit(writing_time + 3s)
     expect is_kept(["Zed"]) and not has_printed_chart(editor)
     if writable is :rescue_only {
-      expect code == if is_typed(ending) { 1 } else { usual_code }
+      expect code == ending.unsaved_code
       expect last_words(editor).contains("a copy is in kinship-unsaved-1.json")
     } else {
-      expect code == usual_code and editor.stderr() == ""
+      expect code == ending.saved_code and editor.stderr() == ""
     }
   })
 }
@@ -549,7 +465,7 @@ test "while the rescue hangs, the chart's file is tried for a minute, and then t
   scenarios.run(main.main, autostart: false, () => {
     editor = add_after_move("Zed")
     stall_rescue()
-    _ = end_by(editor, ending)
+    end_by(editor, ending)
     wait(Duration.from_seconds(put_back_after % 55))
     is_put_back = each(true, false)
     if is_put_back {
@@ -566,7 +482,7 @@ test "while the rescue hangs, the chart's file is tried for a minute, and then t
 
 test "Esc and the next command are two keys, in one burst or during a slow save" with scenarios {
   scenarios.run(main.main, autostart: false, () => {
-    editor = start_on_share()
+    editor = start_on_martins(on_share)
     press(editor, "/hugo\rcZoe", "New person: Zoe")
     if each(false, true) {
       set_disk_fault(:slow(1s))
@@ -585,7 +501,7 @@ test "Esc and the next command are two keys, in one burst or during a slow save"
     press(editor, "Yves\r", "Other birth parent of Yves")
     editor.type_text(escape)
     expect becomes_true(1s, () => not screen_of(editor).contains("Other birth parent"))
-    saved = chart_file.decode(read_file("share/family.json") else "")
+    saved = chart_file.decode(read_file(on_share) else "")
     for child in ["Zoe", "Yves"] {
       expect names(saved, saved.births.rights_of(named(saved, child))) == "Hugo Lambert"
     }
@@ -594,18 +510,17 @@ test "Esc and the next command are two keys, in one burst or during a slow save"
 
 test "Esc and an arrow in one burst close the dialog and move the selection" with scenarios {
   scenarios.run(main.main, autostart: false, () => {
-    editor = start_on_share()
+    editor = start_on_martins(on_share)
     press(editor, "/hugo\rr", "Rename")
     press(editor, "{escape}{down}", "╭ Paul Martin")
     expect not screen_of(editor).contains("Rename")
-    expect read_file("share/family.json") == martins_with([])
+    expect read_file(on_share) == martins_with([])
   })
 }
 
 // Returns what's on the screen and in the file, and any exit code, after these bursts of keys.
 fn after_typing(file: Str, bursts: [Str]) -> (Text, Text?, Int?) {
-  write_file(file, martins_with([]))
-  editor = start_command(file, has_terminal: true)
+  editor = start_on_martins(file)
   for keys in bursts {
     editor.type_text(keys)
     wait(1s)
