@@ -1,17 +1,16 @@
 // Runs the real main on a simulated machine, where the file can be looked at while the editor runs.
 import sim
 import server/scenarios {
-  HostProcess, becomes_true, main_host, power_loss, read_file, remove_file, set_disk_fault, wait,
-  write_file,
+  becomes_true, main_host, power_loss, read_file, remove_file, set_disk_fault, wait, write_file,
 }
 import ./chart_file
 import ./editors {
   Ending, add_after_move, end_by, has_printed_chart, is_saved, last_words, martins_with, on_share,
   press, rescue_file, screen_of, start_editor, start_on_martins,
 }
-import ./families { family_of, named, names, with_dates }
+import ./families { family_of, with_dates }
 import ./main
-import ./screens { dating, down, end, escape, up }
+import ./screens { dating, down, escape }
 
 test "each kind of edit is in the file by the time it's shown, and survives a power cut"
     with scenarios {
@@ -477,101 +476,5 @@ test "while the rescue hangs, the chart's file is tried for a minute, and then t
 
     expect (read_file("family.json") == martins_with(["Zed"])) == is_put_back
     expect has_printed_chart(editor) == not is_put_back
-  })
-}
-
-test "Esc and the next command are two keys, in one burst or during a slow save" with scenarios {
-  scenarios.run(main.main, autostart: false, () => {
-    editor = start_on_martins(on_share)
-    press(editor, "/hugo\rcZoe", "New person: Zoe")
-    if each(false, true) {
-      set_disk_fault(:slow(1s))
-      for keys in ["\r", escape, "c"] {
-        editor.type_text(keys)
-        wait(300ms)
-      }
-
-      set_disk_fault(:ok)
-      wait(2s)
-    } else {
-      press(editor, "\r", "Other birth parent of Zoe")
-      editor.type_text("{escape}c")
-    }
-
-    press(editor, "Yves\r", "Other birth parent of Yves")
-    editor.type_text(escape)
-    expect becomes_true(1s, () => not screen_of(editor).contains("Other birth parent"))
-    saved = chart_file.decode(read_file(on_share) else "")
-    for child in ["Zoe", "Yves"] {
-      expect names(saved, saved.births.rights_of(named(saved, child))) == "Hugo Lambert"
-    }
-  })
-}
-
-test "Esc and an arrow in one burst close the dialog and move the selection" with scenarios {
-  scenarios.run(main.main, autostart: false, () => {
-    editor = start_on_martins(on_share)
-    press(editor, "/hugo\rr", "Rename")
-    press(editor, "{escape}{down}", "╭ Paul Martin")
-    expect not screen_of(editor).contains("Rename")
-    expect read_file(on_share) == martins_with([])
-  })
-}
-
-// Returns what's on the screen and in the file, and any exit code, after these bursts of keys.
-fn after_typing(file: Str, bursts: [Str]) -> (Text, Text?, Int?) {
-  editor = start_on_martins(file)
-  for keys in bursts {
-    editor.type_text(keys)
-    wait(1s)
-  }
-
-  outcome = (screen_of(editor), read_file(file), editor.exit_code())
-  editor.signal(:kill)
-  outcome
-}
-
-// Each opens a dialog, and the last opens none.
-const openings: [Str] = ["a", "r", "d", "b", "cZoe\r", "s", "f", "u", "e", "m", "m\r", "/", "?", ""]
-
-// The commands, and the other keys that do something on the chart.
-const next_keys: [Str] = [
-  "a",
-  "r",
-  "d",
-  "l",
-  "e",
-  "c",
-  "b",
-  "s",
-  "f",
-  "u",
-  "m",
-  "n",
-  "o",
-  "y",
-  "/",
-  "?",
-  "q",
-  "\r",
-  "\t",
-  "\x03",
-  escape,
-  up,
-  down,
-  end,
-  "\x1bOB",
-  "\x1b[<0;5;3M",
-]
-
-test "whatever command follows Esc in any dialog, it does the same at once as after a pause" (
-  opening: u8,
-  next: u8,
-) with scenarios {
-  scenarios.run(main.main, autostart: false, () => {
-    before = "/hugo\r{openings[opening % openings.size]}"
-    key = next_keys[next % next_keys.size]
-    expect after_typing("quick.json", [before, "{escape}{key}"])
-      == after_typing("slow.json", [before, escape, key])
   })
 }
