@@ -1,4 +1,7 @@
-// These tests run the real main on a fake terminal. Time is simulated, so waiting takes no time.
+// These tests give the real main all of its keys beforehand, on a fake terminal, and look at what's
+// left when it returns. Time is simulated, so waiting takes no time. A test that has to act while
+// the editor runs needs the simulated machine in editors.tests, and goes in autosave.tests,
+// shutdown.tests, stalled_disks.tests or escape_key.tests.
 import sockets { FakeSignals }
 import system { FakeDisk, FakeEnv, FakeLog, FakeStdin, FakeStdout }
 import unix { FakeTerminal }
