@@ -87,3 +87,10 @@ pub fn has_printed_chart(editor: HostProcess) -> Bool { editor.stdout().contains
 
 // The last line on standard error.
 pub fn last_words(editor: HostProcess) -> Text { editor.stderr().lines().last() else "" }
+
+// All of standard error, once the chart of `add_after_move` has had to be printed.
+pub fn words_after_print(rescue_problem: Str) -> Text {
+  "kinship: can't keep a copy: {rescue_problem}\n"
+    + "kinship: the chart isn't saved, so it's printed above: "
+    + "another program has changed the file\n"
+}

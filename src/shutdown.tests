@@ -4,7 +4,7 @@ import server/scenarios { main_host, read_file, remove_file, set_disk_fault, wai
 import ./chart_file
 import ./editors {
   Ending, add_after_move, end_by, has_printed_chart, is_saved, last_words, martins_with, on_share,
-  press, rescue_file, screen_of, start_editor, start_on_martins,
+  press, rescue_file, screen_of, start_editor, start_on_martins, words_after_print,
 }
 import ./families { family_of }
 import ./main
@@ -74,6 +74,8 @@ test "a file that's put back gets the edit, and a full disk has the chart printe
     expect editor.wait_for_exit(1s) == if is_put_back { 0 } else { 1 }
     expect (read_file("family.json") == martins_with(["Zoé Petit"])) == is_put_back
     expect editor.stdout().contains(`"name": "Zoé Petit"`) == not is_put_back
+    problem = `"./kinship-unsaved-1.json": the disk is full`
+    expect editor.stderr() == if is_put_back { "" } else { words_after_print(problem) }
     expect read_file("kinship-unsaved-1.json") is none
   })
 }

@@ -6,7 +6,7 @@ import server/scenarios {
 import ./chart_file
 import ./editors {
   Ending, add_after_move, end_by, has_printed_chart, last_words, martins_with, on_share, press,
-  rescue_file, screen_of, start_editor, start_on_martins,
+  rescue_file, screen_of, start_editor, start_on_martins, words_after_print,
 }
 import ./families { family_of }
 import ./main
@@ -174,5 +174,7 @@ test "while the rescue hangs, the chart's file is tried for a minute, and then t
 
     expect (read_file("family.json") == martins_with(["Zed"])) == is_put_back
     expect has_printed_chart(editor) == not is_put_back
+    problem = `"gave up waiting for the disk"`
+    expect editor.stderr() == if is_put_back { "" } else { words_after_print(problem) }
   })
 }
