@@ -50,7 +50,7 @@ claim never uses files except [
 ]
 
 // The problem is why the last save failed, if it did.
-type State { app: App, problem: saver.Problem? = none }
+type State { app: App, problem: storage.Problem? = none }
 
 fn State.save(edit self) {
   time_limit = if @problem is some(:unanswered) { wait_when_stalled } else { wait_for_save }

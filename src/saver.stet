@@ -5,37 +5,20 @@ import tasks
 import server/mailbox
 import ./app { App }
 import ./sheet { Sheet }
-import ./storage { Storage }
+import ./storage { Problem, Storage }
 
 pub data Revision { sheet: Frozen<Sheet>, number: Int }
 
 // Each reply is why that revision isn't saved, if it isn't.
-pub shared port Saver = mailbox.Mailbox<Revision, Text?>
-
-// An unanswered save may still succeed.
-pub type Problem = failed(Text) | unanswered
-
-pub fn Problem.message(self) -> Str {
-  match self {
-    :failed(reason) => reason
-    :unanswered => "the file didn't answer in time, so its disk is slow or it's busy"
-  }
-}
+pub shared port Saver = mailbox.Mailbox<Revision, Problem?>
 
 // Makes the saves that are asked for, until it's canceled.
 pub fn serve(path: Path, take file: Storage) {
-  mailbox.serve(Saver, revision => {
-    file.save(path, revision.sheet.family, revision.number)
-    file.problem
-  })
+  mailbox.serve(Saver, revision => file.save(path, revision.sheet.family, revision.number))
 }
 
 // Waits until the chart is saved, and otherwise returns why it isn't.
 pub fn save(app: App, time_limit: Duration = forever) -> Problem? {
   revision = Revision { sheet: app.sheet, number: app.revision }
-  reason = tasks.limit_waits(time_limit, () => mailbox.call(Saver, revision)) catch _ {
-    return :unanswered
-  }
-
-  :failed(try reason)
+  tasks.limit_waits(time_limit, () => mailbox.call(Saver, revision)) catch _ { :unanswered }
 }

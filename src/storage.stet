@@ -1,7 +1,8 @@
 // Keeps the file up to date with the chart, and never overwrites what this run hasn't seen.
 //
 // A plain call on a file blocks the whole program, and ignores signals and time limits. So each
-// write is made without blocking, in case its disk never answers.
+// write goes through `cores.without_blocking`, in case its disk never answers. The rename that ends
+// a write still blocks, because package.stet limits files. The owner accepts that (NOTES.md).
 import cores
 import file_changes { Snapshot }
 import io
@@ -14,8 +15,18 @@ pub type Storage {
   // A write can fail after it has replaced the file, and that isn't someone else's change.
   attempted: Frozen<Snapshot>? = none,
   saved_revision: Int = 0,
-  // Why the last save failed, if it did.
-  pub readonly problem: Text? = none,
+}
+
+// Why a chart isn't saved. A save is `unanswered` if whoever asked for it has stopped waiting, and
+// then it may still succeed.
+pub type Problem = changed | failed(Text) | unanswered
+
+pub fn Problem.message(self) -> Str {
+  match self {
+    :changed => "another program has changed the file"
+    :failed(reason) => reason
+    :unanswered => "the file didn't answer in time, so its disk is slow or it's busy"
+  }
 }
 
 // A file that's missing or empty is a new chart.
@@ -30,22 +41,21 @@ pub fn open(path: Path) -> (Storage, Chart) {
   (Storage { known: Frozen.of(known) }, family)
 }
 
-// Does nothing if this revision is already saved. After a failure it can be called again.
-pub fn Storage.save(edit self, path: Path, family: Chart, revision: Int) {
+// Returns why this revision isn't saved, if it isn't, and then it can be called again. Does nothing
+// if it's already saved.
+pub fn Storage.save(edit self, path: Path, family: Chart, revision: Int) -> Problem? {
   // A revision only counts as saved once it has been written, and otherwise there's a problem to
   // show.
-  claim revision == old @saved_revision or (@problem is none) == (@saved_revision == revision)
+  claim (result is none) == (@saved_revision == revision)
   claim if @saved_revision != old @saved_revision { Snapshot.replace_if_unchanged returned _ }
 
-  if revision == @saved_revision { return }
+  if revision == @saved_revision { return none }
   @write(path, chart_file.encode(family)) catch e {
-    is_changed = e is io.Error { reason: :changed, .. }
-    @problem = if is_changed { "another program has changed the file" } else { "{e}" }
-    return
+    return if e is io.Error { reason: :changed, .. } { :changed } else { :failed("{e}") }
   }
 
   @saved_revision = revision
-  @problem = none
+  none
 }
 
 fn Storage.write(edit self, path: Path, bytes: [u8]) {
@@ -77,6 +87,6 @@ pub fn rescue(contents: Str) -> Text {
       continue
     }
 
-    return "kinship-unsaved-{number}.json"
+    return "{path.name() else panic("the path ends in a name")}"
   }
 }

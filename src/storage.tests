@@ -9,38 +9,37 @@ fn saved_count() -> Size { open("family.json").1.people.size() }
 
 test "of two editors on one file, the second is told, and overwrites nothing" {
   var first = open("family.json").0, second = open("family.json").0
-  first.save("family.json", family_of("Ann"), 1)
-  second.save("family.json", family_of("Bo; Cy"), 1)
-  expect first.problem is none and second.problem == "another program has changed the file"
+  expect first.save("family.json", family_of("Ann"), 1) is none
+  problem = second.save("family.json", family_of("Bo; Cy"), 1)
+  expect problem?.message() == "another program has changed the file"
   expect saved_count() == 1
 
-  first.save("family.json", family_of("Ann; Di; Ed"), 2)
-  expect first.problem is none and saved_count() == 3
+  expect first.save("family.json", family_of("Ann; Di; Ed"), 2) is none and saved_count() == 3
 }
 
 test "a save that failed is made once there's room" {
   var storage = open("family.json").0
   Fs.free_bytes = 0
-  storage.save("family.json", family_of("Ann"), 1)
-  expect storage.problem is not none
+  expect storage.save("family.json", family_of("Ann"), 1) is not none
   Fs.free_bytes = 1 << 20
-  storage.save("family.json", family_of("Ann"), 1)
-  expect storage.problem is none and saved_count() == 1
+  expect storage.save("family.json", family_of("Ann"), 1) is none and saved_count() == 1
 }
 
 test "after any fault, the next save succeeds" {
   var storage = open("family.json").0
-  simulate(() => storage.save("family.json", family_of("Ann"), 1))
-  storage.save("family.json", family_of("Ann; Bo"), 2)
-  expect storage.problem is none and saved_count() == 2
+  simulate(() => { _ = storage.save("family.json", family_of("Ann"), 1) })
+  expect storage.save("family.json", family_of("Ann; Bo"), 2) is none and saved_count() == 2
 }
 
 test "whatever the disk does, the file is a whole chart, and a save that's reported is there" {
   var storage = open("family.json").0
-  storage.save("family.json", family_of("Ann"), 1)
-  simulate(() => storage.save("family.json", family_of("Ann; Bo"), 2))
+  var problem = storage.save("family.json", family_of("Ann"), 1)
+  simulate(() => {
+    problem = storage.save("family.json", family_of("Ann; Bo"), 2)
+  })
+
   Disk.restart(Sim.below(9))
-  expect saved_count() == 2 or (saved_count() == 1 and storage.problem is not none)
+  expect saved_count() == 2 or (saved_count() == 1 and problem is not none)
 }
 
 test "whatever the disk does, a rescue file is whole, and one that's reported is there" {
