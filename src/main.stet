@@ -6,15 +6,14 @@ import file_changes
 import io
 import screen_io { ScreenIo }
 import sockets
-import system
 import tasks
 import terminal
 import extra/term_ui as ui
 import extra/tui { Style }
 import server/mailbox
 import ./app { App }
-import ./chart_file
 import ./saver { Saver }
+import ./shutdown
 import ./storage
 import ./view
 
@@ -23,21 +22,10 @@ data Options { file: cli.File }
 
 Options is cli.Cli { file as "FILE" }
 
-// After a signal such as SIGTERM, the program is killed once this has passed.
-const time_to_stop = 60s
-
-// This leaves time to print a chart that neither file has taken.
-const time_to_keep_edits = time_to_stop - 1s
-
-// How long the last try at the chart's file has to itself, before a rescue begins beside it.
-const head_start = 2s
-
 // The screen reads no keys while it waits for a save, not even those that end the program. So it
 // only waits this long, and hardly at all once the disk is known to have stalled.
 const wait_for_save = 10s
 const wait_when_stalled = 100ms
-
-const retry_interval = 2s
 
 const alarm = Style { color: :white, background: :red, bold: true }
 
@@ -63,64 +51,36 @@ fn autosave(edit state: State) {
   if state.problem is some(problem) {
     ui.text("Not saved: {problem.message()}", style: alarm)
     ui.text("Quitting will keep a copy, in the folder where you started.", style: alarm)
-    if ui.every("retry", retry_interval) { state.save() }
+    if ui.every("retry", saver.retry_interval) { state.save() }
   }
 }
 
 // Takes over the terminal, runs the view until it ends, and then puts the terminal back.
 fn run_on_screen(edit state: State) -> ui.Ending {
-  (ending, received) = terminal.full_screen(time_to_stop, screen => with ScreenIo = screen.io() {
-    ui.run(edit state, view.options, (edit draft, edit provider) => with ui.View = edit provider {
-      view.show(edit draft.app)
-      autosave(edit draft)
-    })
-  })
+  (ending, received) = terminal.full_screen(
+    shutdown.time_to_stop,
+    screen => with ScreenIo = screen.io() {
+      ui.run(edit state, view.options, (edit draft, edit provider) => with ui.View = edit provider {
+        view.show(edit draft.app)
+        autosave(edit draft)
+      })
+    },
+  )
 
   // If a signal stopped the program, it exits by that signal once main has returned.
   if received is some(signal) { Signals.exit_with_signal(signal) }
   ending
 }
 
-// The last chance for edits that aren't saved yet. Returns whether they reached the chart's file.
-fn keep_edits(app: App) -> Bool {
-  tasks.limit_waits(time_to_keep_edits, () => save_or_rescue(app))
-}
-
-// Either file's disk may be slow or may never answer, so this ends as soon as one has the chart.
-fn save_or_rescue(app: App) -> Bool {
-  last_try = saver.save(app, head_start) else return true
-  problem = system.unquoted_line(last_try.message())
-  contents = chart_file.encode(app.sheet.family)
-  name = tasks.cancel_when(() => storage.rescue(contents), () => retry_until_saved(app)) catch e {
-    // The rescue was canceled because the chart is saved, or else only that save can still help.
-    if saver.save(app) is none { return true }
-    Console.print(contents)
-    Log.line("kinship: can't keep a copy: {e}")
-    Log.line("kinship: the chart isn't saved, so it's printed above: {problem}")
-    return false
-  }
-
-  Log.line(
-    "kinship: the chart isn't saved, so a copy is in {system.unquoted_line(name)}: {problem}"
-  )
-  false
-}
-
-fn retry_until_saved(app: App) {
-  while tasks.sleep(retry_interval) is :woke {
-    if saver.save(app) is none { return }
-  }
-}
-
 // Runs the editor to its end, and returns the exit code.
 fn edit_chart(edit state: State) -> u8 {
   ending = run_on_screen(edit state) catch e {
     Log.line("kinship: can't use the terminal: {e}")
-    _ = keep_edits(state.app)
+    _ = shutdown.keep_edits(state.app)
     return 1
   }
 
-  if not keep_edits(state.app) { return 1 }
+  if shutdown.keep_edits(state.app) is not :saved { return 1 }
   match ending {
     :quit => 0
     :interrupted => 130  // as a shell reports Ctrl-C

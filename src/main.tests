@@ -5,6 +5,7 @@
 import sockets { FakeSignals }
 import system { FakeDisk, FakeEnv, FakeLog, FakeStdin, FakeStdout }
 import unix { FakeTerminal }
+import ./chart_file
 import ./families { family_of }
 import ./screens { dating }
 import ./wording

@@ -7,6 +7,9 @@ import ./app { App }
 import ./sheet { Sheet }
 import ./storage { Problem, Storage }
 
+// How often a save that failed is asked for again, on the screen and at the end.
+pub const retry_interval = 2s
+
 pub data Revision { sheet: Frozen<Sheet>, number: Int }
 
 // Each reply is why that revision isn't saved, if it isn't.
