@@ -1,6 +1,9 @@
 // kinship FILE
 //
 // Edits the family chart in FILE, and names the nearest collateral heirs of anyone on it.
+//
+// While the screen is shown, autosave.stet asks for the saves, and afterwards shutdown.stet does.
+// Both ask the one task in saver.stet, which writes through storage.stet.
 import cli
 import file_changes
 import io
@@ -9,9 +12,9 @@ import sockets
 import tasks
 import terminal
 import extra/term_ui as ui
-import extra/tui { Style }
 import server/mailbox
 import ./app { App }
+import ./autosave { Autosave }
 import ./saver { Saver }
 import ./shutdown
 import ./storage
@@ -22,13 +25,6 @@ data Options { file: cli.File }
 
 Options is cli.Cli { file as "FILE" }
 
-// The screen reads no keys while it waits for a save, not even those that end the program. So it
-// only waits this long, and hardly at all once the disk is known to have stalled.
-const wait_for_save = 10s
-const wait_when_stalled = 100ms
-
-const alarm = Style { color: :white, background: :red, bold: true }
-
 // The file is only ever replaced by the call that first checks that nobody else has changed it,
 // and a rescue is only written by the one that refuses a name that's taken.
 claim never uses files except [
@@ -37,23 +33,7 @@ claim never uses files except [
   io.save_new,
 ]
 
-// The problem is why the last save failed, if it did.
-type State { app: App, problem: storage.Problem? = none }
-
-fn State.save(edit self) {
-  time_limit = if @problem is some(:unanswered) { wait_when_stalled } else { wait_for_save }
-  @problem = saver.save(@app, time_limit)
-}
-
-// Saves each edit at once. If that fails, it says so and keeps trying.
-fn autosave(edit state: State) {
-  if ui.has_changed("revision", "{state.app.revision}") { state.save() }
-  if state.problem is some(problem) {
-    ui.text("Not saved: {problem.message()}", style: alarm)
-    ui.text("Quitting will keep a copy, in the folder where you started.", style: alarm)
-    if ui.every("retry", saver.retry_interval) { state.save() }
-  }
-}
+type State { app: App, autosave: Autosave = Autosave {} }
 
 // Takes over the terminal, runs the view until it ends, and then puts the terminal back.
 fn run_on_screen(edit state: State) -> ui.Ending {
@@ -62,7 +42,7 @@ fn run_on_screen(edit state: State) -> ui.Ending {
     screen => with ScreenIo = screen.io() {
       ui.run(edit state, view.options, (edit draft, edit provider) => with ui.View = edit provider {
         view.show(edit draft.app)
-        autosave(edit draft)
+        draft.autosave.run(draft.app)
       })
     },
   )
