@@ -1,12 +1,12 @@
 // Who the nearest collateral heirs of a deceased person are.
 import ./chart { Chart, PersonId }
 import ./kinship { Paths }
-import ./survival { BirthTest, Standing }
+import ./survival { JudgedBirths, Standing }
 
 pub data Succession {
   deceased: PersonId,
   paths: Paths,
-  birth_test: BirthTest,
+  judged_births: JudgedBirths,
   heirs: List<PersonId>,
   // The collaterals who would be heirs if they turned out to have survived, nearest first.
   to_check: List<PersonId>,
@@ -21,7 +21,7 @@ pub fn Succession.is_provisional(self) -> Bool { not @to_check.is_empty() }
 // Whether the paths are the nearest on this chart, and each list has exactly those that it should.
 pub spec fn Succession.is_right_for(self, family: Chart) -> Bool {
   kinship.are_nearest(family, @deceased, @paths)
-    and @birth_test.is_right_for(family, family.people.get(@deceased)?.died)
+    and @judged_births.is_right_for(family, family.people.get(@deceased)?.died)
     and (every person: PersonId {
       @heirs.has(person) == is_near_enough(family, @deceased, @paths, person, :survived)
     })
@@ -76,7 +76,7 @@ pub spec fn stands(
     and family.people.get(person) is some(relative)
     and standing
       == if dead.died is some(death) {
-        survival.standing(relative, death, survival.second_test(family, person, death))
+        survival.standing(relative, death, survival.judge_with_ancestors(family, person, death))
       } else {
         survival.standing(relative, none, :yes)
       }
@@ -89,9 +89,9 @@ pub fn succession(family: Chart, deceased: PersonId) -> Succession {
   claim never panics
 
   paths = kinship.nearest_paths(family, deceased)
-  birth_test = BirthTest.new(family, family.people.at(deceased).died)
-  survivors = relatives(family, deceased, paths, birth_test, :survived)
-  in_doubt = relatives(family, deceased, paths, birth_test, :in_doubt)
+  judged_births = JudgedBirths.new(family, family.people.at(deceased).died)
+  survivors = relatives(family, deceased, paths, judged_births, :survived)
+  in_doubt = relatives(family, deceased, paths, judged_births, :in_doubt)
   rivals = collaterals(paths, survivors)
   Succession {
     deceased,
@@ -104,7 +104,7 @@ pub fn succession(family: Chart, deceased: PersonId) -> Succession {
       in_doubt.filter(person => paths[person].line == :direct),
     ),
     paths,
-    birth_test,
+    judged_births,
   }
 }
 
@@ -134,7 +134,7 @@ pub spec fn Days.favor(self, family: Chart, found: Succession, person: PersonId)
       if survival.goes_by(family, person, ancestor)
           and family.people.get(ancestor) is some(elder)
           and @born.get(ancestor) is some(born_on) {
-        survival.is_born_in_time(elder, born_on, death_on)
+        survival.is_own_birth_in_time(elder, born_on, death_on)
       }
     }
 }
@@ -219,10 +219,10 @@ fn relatives(
   family: Chart,
   deceased: PersonId,
   paths: Paths,
-  birth_test: BirthTest,
+  judged_births: JudgedBirths,
   standing: Standing,
 ) -> List<PersonId> {
-  proved require birth_test.is_right_for(family, family.people.get(deceased)?.died)
+  proved require judged_births.is_right_for(family, family.people.get(deceased)?.died)
   claim every person: PersonId {
     result.has(person) == (paths.has(person) and stands(family, deceased, person, standing))
   }
@@ -230,7 +230,8 @@ fn relatives(
   death = family.people.at(deceased).died
   paths.keys().filter(person => {
     person != deceased
-      and survival.standing(family.people.at(person), death, birth_test.answer(person)) == standing
+      and survival.standing(family.people.at(person), death, judged_births.answer(person))
+        == standing
   })
 }
 

@@ -1,4 +1,9 @@
-// Whether a relative was there to inherit on the day of a death.
+// Whether a relative was there to inherit on the day of a death. They have to pass two tests: that
+// they outlived the deceased, and that they were born in time.
+//
+// The second test has two levels. `judge_own_birth` looks at one date, the person's own.
+// `judge_with_ancestors` is the whole test, in which someone with no date goes by their ancestors'.
+// It only specifies the answer, and `JudgedBirths` works it out.
 part proofs/survival
 
 import graph
@@ -15,18 +20,20 @@ pub spec fn outlives(relative: Person, died_on: Int, death_on: Int) -> Bool {
   relative.is_living or died_on > death_on
 }
 
-pub spec fn is_born_in_time(relative: Person, born_on: Int, death_on: Int) -> Bool {
+pub spec fn is_own_birth_in_time(relative: Person, born_on: Int, death_on: Int) -> Bool {
   relative.born is none or born_on - death_on <= 300
 }
 
 // Nobody is born before their birth parents, so someone with no date of birth goes by them, and so
 // on up to the first date on each line. A birth that's cut counts, and an adoption doesn't.
 pub spec fn goes_by(family: Chart, person: PersonId, ancestor: PersonId) -> Bool {
-  any line: Lineage { is_undated(family, line) and line.leads(person, ancestor) }
+  any line: Lineage {
+    is_undated_line(family, line) and line.leads(person, ancestor)
+  }
 }
 
 // Whether each of these people but the last has no date of birth, and was born to the next.
-pub spec fn is_undated(family: Chart, line: Lineage) -> Bool {
+pub spec fn is_undated_line(family: Chart, line: Lineage) -> Bool {
   every i in 1..line.people.size { is_undated_child(family, line.people[i - 1], line.people[i]) }
 }
 
@@ -77,11 +84,11 @@ pub fn outlived(relative: Person, death: Date) -> Answer {
 }
 
 // What one person's own date says in the second test. An unknown birth has nothing against it.
-pub fn born_in_time(relative: Person, death: Date) -> Answer {
+pub fn judge_own_birth(relative: Person, death: Date) -> Answer {
   claim (result is :yes) == every day: Int {
     every death_on: Int {
       if may_be(relative.born, day) and death.allows(death_on) {
-        is_born_in_time(relative, day, death_on)
+        is_own_birth_in_time(relative, day, death_on)
       }
     }
   }
@@ -89,7 +96,7 @@ pub fn born_in_time(relative: Person, death: Date) -> Answer {
   claim (result is :no) == every day: Int {
     every death_on: Int {
       if may_be(relative.born, day) and death.allows(death_on) {
-        not is_born_in_time(relative, day, death_on)
+        not is_own_birth_in_time(relative, day, death_on)
       }
     }
   }
@@ -100,45 +107,52 @@ pub fn born_in_time(relative: Person, death: Date) -> Answer {
 }
 
 // Whether this person goes by a date of birth that gets this answer.
-pub spec fn has_birth(family: Chart, person: PersonId, death: Date, answer: Answer) -> Bool {
+pub spec fn goes_by_birth_judged(
+  family: Chart,
+  person: PersonId,
+  death: Date,
+  answer: Answer,
+) -> Bool {
   any ancestor: PersonId {
     goes_by(family, person, ancestor)
       and family.people.get(ancestor) is some(elder)
-      and born_in_time(elder, death) == answer
+      and judge_own_birth(elder, death) == answer
   }
 }
 
 // The second test fails if it does for any date that this person goes by. Otherwise it's open if
 // it's open for any.
-pub spec fn second_test(family: Chart, person: PersonId, death: Date) -> Answer {
-  if has_birth(family, person, death, :no) { return :no }
-  if has_birth(family, person, death, :open) { :open } else { :yes }
+pub spec fn judge_with_ancestors(family: Chart, person: PersonId, death: Date) -> Answer {
+  if goes_by_birth_judged(family, person, death, :no) { return :no }
+  if goes_by_birth_judged(family, person, death, :open) { :open } else { :yes }
 }
 
-// The second test for a whole chart at once, since many people may go by the same ancestors.
-pub data BirthTest { late: Set<PersonId> = Set(), unsure: Set<PersonId> = Set() }
+// `judge_with_ancestors` for a whole chart at once, since many people may go by the same ancestors.
+pub data JudgedBirths { late: Set<PersonId> = Set(), unsure: Set<PersonId> = Set() }
 
-pub fn BirthTest.new(family: Chart, death: Date?) -> BirthTest {
+pub fn JudgedBirths.new(family: Chart, death: Date?) -> JudgedBirths {
   claim result.is_right_for(family, death)
 
-  date = death else return BirthTest {}
-  BirthTest { late: going_by(family, date, :no), unsure: going_by(family, date, :open) }
+  date = death else return JudgedBirths {}
+  JudgedBirths { late: going_by(family, date, :no), unsure: going_by(family, date, :open) }
 }
 
-pub spec fn BirthTest.is_right_for(self, family: Chart, death: Date?) -> Bool {
+pub spec fn JudgedBirths.is_right_for(self, family: Chart, death: Date?) -> Bool {
   if death is some(date) {
-    every person: PersonId { @answer(person) == second_test(family, person, date) }
+    every person: PersonId {
+      @answer(person) == judge_with_ancestors(family, person, date)
+    }
   } else {
     true
   }
 }
 
-pub fn BirthTest.answer(self, person: PersonId) -> Answer {
+pub fn JudgedBirths.answer(self, person: PersonId) -> Answer {
   if @late.has(person) { :no } else if @unsure.has(person) { :open } else { :yes }
 }
 
 // Returns those whose own dates make this person fail the test, or else leave it open.
-pub fn BirthTest.causes(self, family: Chart, person: PersonId) -> List<PersonId> {
+pub fn JudgedBirths.causes(self, family: Chart, person: PersonId) -> List<PersonId> {
   answer = @answer(person)
   if answer is :yes { return [] }
   reached = graph.reachable([person], child => {
@@ -152,11 +166,11 @@ pub fn BirthTest.causes(self, family: Chart, person: PersonId) -> List<PersonId>
 // Returns those whose own date of birth gets this answer, and everyone who goes by them.
 fn going_by(family: Chart, death: Date, answer: Answer) -> Set<PersonId> {
   claim every person: PersonId {
-    result.has(person) == has_birth(family, person, death, answer)
+    result.has(person) == goes_by_birth_judged(family, person, death, answer)
   }
 
   var waiting = family.people.ids()
-    .filter(person => { born_in_time(family.people.at(person), death) == answer })
+    .filter(person => { judge_own_birth(family.people.at(person), death) == answer })
 
   var found = Set.of(waiting)
   proof go_by_themselves(family, found, death, answer)
@@ -164,7 +178,7 @@ fn going_by(family: Chart, death: Date, answer: Answer) -> Set<PersonId> {
     invariant holds_own_births(family, found, death, answer)
     invariant every known in waiting { found.has(known) }
     invariant every known in found {
-      family.people.has(known) and has_birth(family, known, death, answer)
+      family.people.has(known) and goes_by_birth_judged(family, known, death, answer)
     }
 
     invariant every known in found { waiting.has(known) or holds_undated(family, found, known) }
@@ -172,7 +186,7 @@ fn going_by(family: Chart, death: Date, answer: Answer) -> Set<PersonId> {
 
     proof is_no_larger(family, found)
     children = undated_children(family, parent)
-    prove every child in children { has_birth(family, child, death, answer) } by {
+    prove every child in children { goes_by_birth_judged(family, child, death, answer) } by {
       child_goes_by(family, child, parent, death, answer)
     }
 
@@ -181,7 +195,7 @@ fn going_by(family: Chart, death: Date, answer: Answer) -> Set<PersonId> {
   }
 
   prove every person: PersonId {
-    if has_birth(family, person, death, answer) { found.has(person) }
+    if goes_by_birth_judged(family, person, death, answer) { found.has(person) }
   } by {
     holds_followers(family, found, person, death, answer)
   }

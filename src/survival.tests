@@ -4,7 +4,7 @@ import ./families {
 
 fn standing_of_bo(family: Chart, death: Str) -> Standing {
   (bo, date) = (named(family, "Bo"), dates.parse(death))
-  standing(family.people.at(bo), date, BirthTest.new(family, date).answer(bo))
+  standing(family.people.at(bo), date, JudgedBirths.new(family, date).answer(bo))
 }
 
 fn standing_of(life: Str, death: Str) -> Standing {
@@ -45,7 +45,8 @@ test "a dead relative with no date of death is in doubt, unless born too late" {
   expect standing_of_bo(with_dates(family_of("Bo†"), "Bo {born}.."), "2020-03-15") == expected
 }
 
-// The rule as the ticket words it. Returns the answer, and those whose own dates got that answer.
+// A slow model of the second test: a person's own date stands, and anyone else gets the worse of
+// their birth parents' answers. Returns the answer, and those whose own dates got that answer.
 fn judged(family: Chart, person: PersonId, death: Date) -> (Answer, List<PersonId>) {
   if family.people.at(person).born is some(born) {
     answer = born.is_by(death, days_after: 300)
@@ -69,7 +70,7 @@ test "an unknown birth is judged by both birth parents, each by their date or in
 ) {
   family = with_lives(tangle(links, [true; 7]), without_births(lives, is_unknown))
   death = dates.parse(sample_dates[died]) else return
-  births = BirthTest.new(family, death)
+  births = JudgedBirths.new(family, death)
   for person in family.people.ids() {
     (answer, causes) = judged(family, person, death)
     expect births.answer(person) == answer

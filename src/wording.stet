@@ -175,8 +175,8 @@ pub fn reasons(family: Chart, path: Path) -> List<Text> {
 pub fn fate(family: Chart, found: Succession, person: PersonId) -> Text? {
   (relative, deceased) = (family.people.at(person), family.people.at(found.deceased))
   death = try deceased.died
-  birth = found.birth_test.answer(person)
-  causes = found.birth_test.causes(family, person)
+  birth = found.judged_births.answer(person)
+  causes = found.judged_births.causes(family, person)
   ancestors = name_list(family, causes.filter(cause => cause != person))
   too_late = "over {survival.days_to_be_born} days after the death"
   match survival.standing(relative, death, birth) {

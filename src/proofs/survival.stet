@@ -8,7 +8,7 @@ spec fn holds_own_births(
   answer: Answer,
 ) -> Bool {
   every person: PersonId {
-    if family.people.get(person) is some(elder) and born_in_time(elder, death) == answer {
+    if family.people.get(person) is some(elder) and judge_own_birth(elder, death) == answer {
       people.has(person)
     }
   }
@@ -22,11 +22,11 @@ spec fn holds_undated(family: Chart, people: Set<PersonId>, parent: PersonId) ->
 
 proof fn go_by_themselves(family: Chart, people: Set<PersonId>, death: Date, answer: Answer) {
   require every person in people {
-    family.people.get(person) is some(elder) and born_in_time(elder, death) == answer
+    family.people.get(person) is some(elder) and judge_own_birth(elder, death) == answer
   }
 
-  claim every person in people { has_birth(family, person, death, answer) } by {
-    prove is_undated(family, Lineage { people: [person] })
+  claim every person in people { goes_by_birth_judged(family, person, death, answer) } by {
+    prove is_undated_line(family, Lineage { people: [person] })
   }
 }
 
@@ -37,19 +37,20 @@ proof fn child_goes_by(
   death: Date,
   answer: Answer,
 ) {
-  require is_undated_child(family, child, parent) and has_birth(family, parent, death, answer)
-  claim has_birth(family, child, death, answer)
+  require is_undated_child(family, child, parent)
+    and goes_by_birth_judged(family, parent, death, answer)
+  claim goes_by_birth_judged(family, child, death, answer)
 
   prove every ancestor: PersonId {
     if goes_by(family, parent, ancestor) { goes_by(family, child, ancestor) }
   } by {
     prove every line: Lineage {
-      if is_undated(family, line) and line.leads(parent, ancestor) {
+      if is_undated_line(family, line) and line.leads(parent, ancestor) {
         goes_by(family, child, ancestor)
       }
     } by {
       longer = Lineage { people: [child] + line.people }
-      prove is_undated(family, longer) and longer.leads(child, ancestor)
+      prove is_undated_line(family, longer) and longer.leads(child, ancestor)
     }
   }
 }
@@ -64,13 +65,13 @@ proof fn holds_followers(
 ) {
   require holds_own_births(family, people, death, answer)
   require every member in people { holds_undated(family, people, member) }
-  claim if has_birth(family, person, death, answer) { people.has(person) }
+  claim if goes_by_birth_judged(family, person, death, answer) { people.has(person) }
 
   prove every ancestor: PersonId {
     if people.has(ancestor) and goes_by(family, person, ancestor) { people.has(person) }
   } by {
     prove every line: Lineage {
-      if is_undated(family, line) and line.leads(person, ancestor) { people.has(person) }
+      if is_undated_line(family, line) and line.leads(person, ancestor) { people.has(person) }
     } by {
       holds_line(family, people, line, 0)
     }
@@ -79,7 +80,7 @@ proof fn holds_followers(
 
 proof fn holds_line(family: Chart, people: Set<PersonId>, line: Lineage, at: Int) {
   require every member in people { holds_undated(family, people, member) }
-  require is_undated(family, line)
+  require is_undated_line(family, line)
   require 0 <= at < line.people.size and people.has(line.people[line.people.size - 1])
   claim people.has(line.people[at])
   decreases line.people.size - at
