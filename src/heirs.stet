@@ -6,7 +6,8 @@ import ./survival { JudgedBirths, Standing }
 pub data Succession {
   deceased: PersonId,
   paths: Paths,
-  judged_births: JudgedBirths,
+  // This is none if the deceased has no date of death, since no birth then matters.
+  judged_births: JudgedBirths?,
   heirs: List<PersonId>,
   // The collaterals who would be heirs if they turned out to have survived, nearest first.
   to_check: List<PersonId>,
@@ -21,7 +22,7 @@ pub fn Succession.is_provisional(self) -> Bool { not @to_check.is_empty() }
 // Whether the paths are the nearest on this chart, and each list has exactly those that it should.
 pub spec fn Succession.is_right_for(self, family: Chart) -> Bool {
   kinship.are_nearest(family, @deceased, @paths)
-    and @judged_births.is_right_for(family, family.people.get(@deceased)?.died)
+    and are_judged(family, @deceased, @judged_births)
     and (every person: PersonId {
       @heirs.has(person) == is_near_enough(family, @deceased, @paths, person, :survived)
     })
@@ -36,6 +37,12 @@ pub spec fn Succession.is_right_for(self, family: Chart) -> Bool {
       @direct_in_doubt.has(person)
         == (is_direct(@paths, person) and stands(family, @deceased, person, :in_doubt))
     })
+}
+
+// Whether the births are judged against this person's date of death, if and only if there is one.
+pub spec fn are_judged(family: Chart, deceased: PersonId, births: JudgedBirths?) -> Bool {
+  death = family.people.get(deceased)?.died else return births is none
+  births is some(judged) and judged.is_right_for(family, death)
 }
 
 // Whether this is a collateral of this standing, and no collateral who survived is nearer.
@@ -64,7 +71,7 @@ pub spec fn is_direct(paths: Paths, person: PersonId) -> Bool {
 }
 
 // The deceased has no standing, though a loose date would leave it open if they outlived
-// themselves.
+// themselves. With no date of death, the living count as survivors, and nobody is in doubt.
 pub spec fn stands(
   family: Chart,
   deceased: PersonId,
@@ -77,8 +84,10 @@ pub spec fn stands(
     and standing
       == if dead.died is some(death) {
         survival.standing(relative, death, survival.judge_with_ancestors(family, person, death))
+      } else if relative.is_living {
+        :survived
       } else {
-        survival.standing(relative, none, :yes)
+        :out
       }
 }
 
@@ -89,9 +98,10 @@ pub fn succession(family: Chart, deceased: PersonId) -> Succession {
   claim never panics
 
   paths = kinship.nearest_paths(family, deceased)
-  judged_births = JudgedBirths.new(family, family.people.at(deceased).died)
+  judged_births = family.people.at(deceased).died.map(death => JudgedBirths.new(family, death))
   survivors = relatives(family, deceased, paths, judged_births, :survived)
   in_doubt = relatives(family, deceased, paths, judged_births, :in_doubt)
+  prove every person in survivors { paths.has(person) and family.people.has(person) }
   rivals = collaterals(paths, survivors)
   Succession {
     deceased,
@@ -219,20 +229,23 @@ fn relatives(
   family: Chart,
   deceased: PersonId,
   paths: Paths,
-  judged_births: JudgedBirths,
+  judged_births: JudgedBirths?,
   standing: Standing,
 ) -> List<PersonId> {
-  proved require judged_births.is_right_for(family, family.people.get(deceased)?.died)
+  proved require family.people.has(deceased) and are_judged(family, deceased, judged_births)
   claim every person: PersonId {
     result.has(person) == (paths.has(person) and stands(family, deceased, person, standing))
   }
 
-  death = family.people.at(deceased).died
-  paths.keys().filter(person => {
-    person != deceased
-      and survival.standing(family.people.at(person), death, judged_births.answer(person))
-        == standing
-  })
+  paths.keys()
+    .filter(person => person != deceased and standing_of(family, judged_births, person) == standing)
+}
+
+fn standing_of(family: Chart, judged_births: JudgedBirths?, person: PersonId) -> Standing {
+  require family.people.has(person)
+
+  if judged_births is some(judged) { return judged.standing_of(family, person) }
+  if family.is_living(person) { :survived } else { :out }
 }
 
 fn collaterals(paths: Paths, people: [PersonId]) -> List<PersonId> {

@@ -62,6 +62,12 @@ test "those in doubt are to check as far as the heirs' degree, or all if there's
   expect lists_of_ann(family, "Ann ..2020; Zoe ..2021; Dad ..2021") == ["Zoe", "Élie", "Dad", ""]
 }
 
+test "with no date of death, the living survive and the dead are out, whatever their dates" {
+  family = "Ann† born Dad†; Bo born Dad"
+  expect lists_of_ann(family, "Bo 9999..") == ["Bo", "", "", ""]
+  expect lists_of_ann(family, "Bo ..9999") == ["", "", "", ""]
+}
+
 test "the deceased isn't in their own direct line, however loose their date" {
   expect lists_of_ann("Ann", "Ann ..{each("2020-03-15", "2020", "<2020")}") == ["", "", "", ""]
 }

@@ -128,27 +128,29 @@ pub spec fn judge_with_ancestors(family: Chart, person: PersonId, death: Date) -
 }
 
 // `judge_with_ancestors` for a whole chart at once, since many people may go by the same ancestors.
-pub data JudgedBirths { late: Set<PersonId> = Set(), unsure: Set<PersonId> = Set() }
+pub data JudgedBirths { death: Date, late: Set<PersonId>, unsure: Set<PersonId> }
 
-pub fn JudgedBirths.new(family: Chart, death: Date?) -> JudgedBirths {
+pub fn JudgedBirths.new(family: Chart, death: Date) -> JudgedBirths {
   claim result.is_right_for(family, death)
 
-  date = death else return JudgedBirths {}
-  JudgedBirths { late: going_by(family, date, :no), unsure: going_by(family, date, :open) }
+  JudgedBirths { death, late: going_by(family, death, :no), unsure: going_by(family, death, :open) }
 }
 
-pub spec fn JudgedBirths.is_right_for(self, family: Chart, death: Date?) -> Bool {
-  if death is some(date) {
-    every person: PersonId {
-      @answer(person) == judge_with_ancestors(family, person, date)
-    }
-  } else {
-    true
+pub spec fn JudgedBirths.is_right_for(self, family: Chart, death: Date) -> Bool {
+  @death == death and every person: PersonId {
+    @answer(person) == judge_with_ancestors(family, person, death)
   }
 }
 
 pub fn JudgedBirths.answer(self, person: PersonId) -> Answer {
   if @late.has(person) { :no } else if @unsure.has(person) { :open } else { :yes }
+}
+
+// How this person fares in both tests.
+pub fn JudgedBirths.standing_of(self, family: Chart, person: PersonId) -> Standing {
+  require family.people.has(person)
+
+  standing(family.people.at(person), @death, @answer(person))
 }
 
 // Returns those whose own dates make this person fail the test, or else leave it open.
@@ -227,18 +229,14 @@ fn add_new(edit found: Set<PersonId>, edit waiting: List<PersonId>, people: [Per
   }
 }
 
-// Takes the answer to the second test. With no date of death, the living count as survivors, and
-// nobody is in doubt.
-pub fn standing(relative: Person, death: Date?, birth: Answer) -> Standing {
-  claim if death is some(date) {
-    answers = [outlived(relative, date), birth]
+// Takes the answer to the second test.
+pub fn standing(relative: Person, death: Date, birth: Answer) -> Standing {
+  claim {
+    answers = [outlived(relative, death), birth]
     (result is :out) == answers.has(:no) and (result is :survived) == (answers == [:yes, :yes])
-  } else {
-    result == if relative.is_living { :survived } else { :out }
   }
 
-  date = death else return if relative.is_living { :survived } else { :out }
-  match (outlived(relative, date), birth) {
+  match (outlived(relative, death), birth) {
     (:no, _) | (_, :no) => :out
     (:yes, :yes) => :survived
     else => :in_doubt

@@ -3,8 +3,8 @@ import ./families {
 }
 
 fn standing_of_bo(family: Chart, death: Str) -> Standing {
-  (bo, date) = (named(family, "Bo"), dates.parse(death))
-  standing(family.people.at(bo), date, JudgedBirths.new(family, date).answer(bo))
+  date = dates.parse(death) else panic("there's no date of death")
+  JudgedBirths.new(family, date).standing_of(family, named(family, "Bo"))
 }
 
 fn standing_of(life: Str, death: Str) -> Standing {
@@ -30,8 +30,6 @@ test standing_of {
   "<2021-01-10..", "2020-03-15" => :survived
   "<9999..", "2020-03-15"       => :in_doubt
   "2022..<2030", "2020-03-15"   => :out
-  "9999..", ""                  => :survived
-  "..9999", ""                  => :out
 }
 
 test "each test goes by its two dates alone" {

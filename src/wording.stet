@@ -174,12 +174,13 @@ pub fn reasons(family: Chart, path: Path) -> List<Text> {
 // Says how a relative fares in the two tests. Returns none if the deceased has no date of death.
 pub fn fate(family: Chart, found: Succession, person: PersonId) -> Text? {
   (relative, deceased) = (family.people.at(person), family.people.at(found.deceased))
-  death = try deceased.died
-  birth = found.judged_births.answer(person)
-  causes = found.judged_births.causes(family, person)
+  judged = try found.judged_births
+  death = judged.death
+  birth = judged.answer(person)
+  causes = judged.causes(family, person)
   ancestors = name_list(family, causes.filter(cause => cause != person))
   too_late = "over {survival.days_to_be_born} days after the death"
-  match survival.standing(relative, death, birth) {
+  match judged.standing_of(family, person) {
     :survived => "Survived {deceased.name}."
     :out if birth is not :no => "Out: {early_death(relative, death)}."
     :out if relative.born is not none => "Out: born too late, {too_late}."
