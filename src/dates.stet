@@ -24,6 +24,21 @@ pub spec fn Date.early_day(self, limit: Int) -> Int {
 
 pub fn Date.is_one_day(self) -> Bool { @first == @last }
 
+// What's left of a date without its month and its day.
+pub type Year = during(Int) | before(Int) | during_or_before(Int)
+
+pub fn Date.year(self) -> Year {
+  last = time.Date.from_day_number(@last)
+  if @first is not none { return :during(last.year) }
+
+  // A day before March 2020 may still be in 2020.
+  if last.month == 12 and last.day == 31 {
+    :before(last.year + 1)
+  } else {
+    :during_or_before(last.year)
+  }
+}
+
 // Each message follows the words for a date, such as "the birth".
 pub table Problem | message: Str {
   bad_form        | "has to be just YYYY, YYYY-MM or YYYY-MM-DD"

@@ -46,6 +46,11 @@ fn expect_days(text: Str, first: Int, last: Int) {
   expect date(text).first == first and date(text).last == last and date(text).text == text
   before = date("<{text}")
   expect before.first is none and before.last == first - 1 and before.text == "<{text}"
+
+  year = text[..4].to_int() else panic("it begins with its year")
+  starts_the_year = text[4..] is "" | "-01" | "-01-01"
+  expect date(text).year() == :during(year)
+  expect before.year() == if starts_the_year { :before(year) } else { :during_or_before(year) }
 }
 
 test "every year, and the months and days of some, stand for the days that a calendar counts" {

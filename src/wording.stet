@@ -19,11 +19,11 @@ pub fn life_marks(person: Person) -> Text {
 
 fn year_of(known: Date?) -> Text {
   date = known else return ""
-  if date.first is not none { return date.text[..4] }
-
-  // A day before March 2020 may still be in 2020.
-  is_before_the_year = date.text[5..] is "" | "-01" | "-01-01"
-  "{if is_before_the_year { "<" } else { "≤" }}{date.text[1..5]}"
+  match date.year() {
+    :during(year) => "{year}"
+    :before(year) => "<{year}"
+    :during_or_before(year) => "≤{year}"
+  }
 }
 
 fn name_with_years(family: Chart, person: PersonId) -> Text {
