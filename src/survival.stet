@@ -153,16 +153,22 @@ pub fn JudgedBirths.standing_of(self, family: Chart, person: PersonId) -> Standi
   standing(family.people.at(person), @death, @answer(person))
 }
 
-// Returns those whose own dates make this person fail the test, or else leave it open.
-pub fn JudgedBirths.causes(self, family: Chart, person: PersonId) -> List<PersonId> {
+// Whose date of birth makes someone fail the second test, or else leaves it open.
+pub type Cause = own_birth | ancestors(List<PersonId>)
+
+// Returns none for someone who passes the second test.
+pub fn JudgedBirths.cause(self, family: Chart, person: PersonId) -> Cause? {
   answer = @answer(person)
-  if answer is :yes { return [] }
+  if answer is :yes { return none }
+  if family.people.at(person).born is not none { return :own_birth }
   reached = graph.reachable([person], child => {
     if family.people.at(child).born is not none { return [] }
     family.births.rights_of(child).filter(parent => @answer(parent) == answer)
   })
 
-  family.by_name(reached.keys().filter(elder => family.people.at(elder).born is not none))
+  :ancestors(
+    family.by_name(reached.keys().filter(elder => family.people.at(elder).born is not none))
+  )
 }
 
 // Returns those whose own date of birth gets this answer, and everyone who goes by them.

@@ -72,6 +72,10 @@ test "an unknown birth is judged by both birth parents, each by their date or in
   for person in family.people.ids() {
     (answer, causes) = judged(family, person, death)
     expect births.answer(person) == answer
-    expect births.causes(family, person) == family.by_name(Set.of(causes).keys())
+    expect births.cause(family, person) == match causes {
+      [] => none
+      [only] if only == person => :own_birth
+      else => :ancestors(family.by_name(Set.of(causes).keys()))
+    }
   }
 }

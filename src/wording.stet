@@ -4,7 +4,7 @@ import ./dates { Date }
 import ./heirs { Succession }
 import ./kinship { Path }
 import ./outline
-import ./survival
+import ./survival { JudgedBirths }
 
 pub fn full_name(family: Chart, person: PersonId) -> Text {
   if family.is_living(person) { family.name_of(person) } else { "{family.name_of(person)} †" }
@@ -173,24 +173,23 @@ pub fn reasons(family: Chart, path: Path) -> List<Text> {
 
 // Says how a relative fares in the two tests. Returns none if the deceased has no date of death.
 pub fn fate(family: Chart, found: Succession, person: PersonId) -> Text? {
-  (relative, deceased) = (family.people.at(person), family.people.at(found.deceased))
   judged = try found.judged_births
-  death = judged.death
-  birth = judged.answer(person)
-  causes = judged.causes(family, person)
-  ancestors = name_list(family, causes.filter(cause => cause != person))
-  too_late = "over {survival.days_to_be_born} days after the death"
+  deceased = family.name_of(found.deceased)
   match judged.standing_of(family, person) {
-    :survived => "Survived {deceased.name}."
-    :out if birth is not :no => "Out: {early_death(relative, death)}."
-    :out if relative.born is not none => "Out: born too late, {too_late}."
-    :out => "Out: born too late, as a descendant of {ancestors}, born {too_late}."
-    :in_doubt => {
-      births = causes.map(cause => family.people.at(cause))
-      doubt = "In doubt: check the date of {loose_dates(births, relative, deceased, death).join(" and of ")}."
-      if ancestors.is_empty() { return doubt }
-      "{doubt} They descend from {ancestors}, who may have been born too late."
-    }
+    :survived => "Survived {deceased}."
+    :out => "Out: {why_out(family, judged, person)}."
+    :in_doubt => why_in_doubt(family, judged, person, deceased)
+  }
+}
+
+// Someone who fails both tests is said to have been born too late.
+fn why_out(family: Chart, judged: JudgedBirths, person: PersonId) -> Text {
+  if judged.answer(person) is not :no { return early_death(family.people.at(person), judged.death) }
+  too_late = "over {survival.days_to_be_born} days after the death"
+  if judged.cause(family, person) is some(:ancestors(ancestors)) {
+    "born too late, as a descendant of {name_list(family, ancestors)}, born {too_late}"
+  } else {
+    "born too late, {too_late}"
   }
 }
 
@@ -203,16 +202,35 @@ fn early_death(relative: Person, death: Date) -> Text {
   }
 }
 
-// Names each date that leaves a test open by being more than one day. It takes the people whose
-// births leave the second test open.
-fn loose_dates(births: [Person], relative: Person, deceased: Person, death: Date) -> List<Text> {
-  var dates: List<(Text, Date?)> = births.map(person => ("{person.name}'s birth", person.born))
-  if survival.outlived(relative, death) is :open {
-    dates.push(("{relative.name}'s death", relative.died))
+// Asks to check each date that leaves a test open by being more than one day.
+fn why_in_doubt(family: Chart, judged: JudgedBirths, person: PersonId, deceased: Str) -> Text {
+  relative = family.people.at(person)
+  cause = judged.cause(family, person)
+  var events = match cause {
+    none => List<Event>()
+    some(:own_birth) => [birth_of(relative)]
+    some(:ancestors(ancestors)) => ancestors.map(ancestor => birth_of(family.people.at(ancestor)))
   }
 
-  dates.push(("{deceased.name}'s death", death))
-  dates
-    .filter(((_, known)) => not (known is some(date) and date.is_one_day()))
-    .map(((event, known)) => "{event} ({known?.text else "unknown"})")
+  if survival.outlived(relative, judged.death) is :open {
+    events.push(Event { name: "{relative.name}'s death", date: relative.died })
+  }
+
+  events.push(Event { name: "{deceased}'s death", date: judged.death })
+  request = "In doubt: check the date of {loose_events(events)}."
+  some(:ancestors(ancestors)) = cause else return request
+  "{request} They descend from {name_list(family, ancestors)}, who may have been born too late."
+}
+
+// Someone's birth or death.
+type Event { name: Text, date: Date? }
+
+fn birth_of(person: Person) -> Event { Event { name: "{person.name}'s birth", date: person.born } }
+
+// Names those of the events that aren't known to the day.
+fn loose_events(events: [Event]) -> Text {
+  events
+    .filter(event => not (event.date is some(date) and date.is_one_day()))
+    .map(event => "{event.name} ({event.date?.text else "unknown"})")
+    .join(" and of ")
 }

@@ -119,6 +119,10 @@ test "an unknown birth is explained by each ancestor who settles it, and by no o
     ),
     ("Bo ..2019; Dad 2021..", "Out: died first."),
     (
+      "Bo ..2019; Dad 2022..",
+      "Out: born too late, as a descendant of Dad, born over 300 days after the death.",
+    ),
+    (
       "Dad 2021..; Gran 2021-01..",
       "In doubt: check the date of Dad's birth (2021) and of Gran's birth (2021-01). They descend from Dad and Gran, who may have been born too late.",
     ),
