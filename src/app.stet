@@ -11,9 +11,13 @@ import ./wording
 pub type Notice = done(Text) | refused(Text)
 
 // Why the user is asked to choose a person.
-pub type Purpose =
-  | jump
-  | duplicate_of(PersonId)
+pub type Purpose = find(Finding) | link(Linking)
+
+// These choose among those who are on the chart, and the choice changes nothing on it.
+pub type Finding = jump | duplicate_of(PersonId)
+
+// These record a birth or an adoption, and may add a new person for it.
+pub type Linking =
   | birth_parent_of(PersonId)
   | child_of(PersonId)
   // This follows `child_of`, since children with one parent each would all be of half blood.
@@ -117,7 +121,7 @@ pub fn App.close(edit self) {
 // Lists the choices for the text that has been typed.
 pub fn App.search(edit self, purpose: Purpose) {
   // No row starts out chosen for a link to a name that's like that of anyone on the chart.
-  claim if purpose is not (:jump | :duplicate_of(_)) and @typed_name() is some(name) {
+  claim if purpose is :link(_) and @typed_name() is some(name) {
     @highlighted is none or every person: PersonId {
       not (@sheet.family.people.has(person)
         and directory.is_alike(name, @sheet.family.name_of(person)))
@@ -125,49 +129,61 @@ pub fn App.search(edit self, purpose: Purpose) {
   }
 
   @highlighted = 0
-  if purpose is :jump | :duplicate_of(_) {
-    others = @sheet.directory.matches(@typed).filter(person => purpose != :duplicate_of(person))
-    @choices = others.map(person => Choice.existing(person))
-    return
+  match purpose {
+    :find(finding) => {
+      others = @sheet.directory.matches(@typed).filter(person => finding != :duplicate_of(person))
+      @choices = existing(others)
+    }
+    :link(linking) => match @typed_name() {
+      // Until a name is typed, Enter mustn't link whoever happens to come first on the chart.
+      none => @choices = existing(@likely_links(linking))
+      some(name) => {
+        // A name can't settle whether someone on the chart is meant, or a new person.
+        if @sheet.directory.has_namesake(name) { @highlighted = none }
+        @choices = [Choice.new_person(name)] + existing(@sheet.directory.matches(name))
+      }
+    }
   }
-
-  // Until a name is typed, Enter mustn't link whoever happens to come first on the chart.
-  name = @typed_name() else {
-    likely = if purpose is :second_parent(_, first) { @sheet.family.partners_of(first) } else { [] }
-    @choices = likely.map(person => Choice.existing(person))
-    return
-  }
-
-  // A name can't settle whether someone on the chart is meant, or a new person.
-  if @sheet.directory.has_namesake(name) { @highlighted = none }
-  matches = @sheet.directory.matches(name)
-  @choices = [Choice.new_person(name)] + matches.map(person => Choice.existing(person))
 }
 
-// Acts on the highlighted choice, if there is one. A refusal changes nothing on the chart.
+fn existing(people: [PersonId]) -> List<Choice> { people.map(person => Choice.existing(person)) }
+
+fn App.likely_links(self, linking: Linking) -> List<PersonId> {
+  if linking is :second_parent(_, first) { @sheet.family.partners_of(first) } else { [] }
+}
+
+// Acts on the highlighted choice, if there is one.
 pub fn App.choose(edit self, purpose: Purpose) {
   claim if old @highlighted is none { identical(self, old self) }
 
-  // Choosing a duplicate only leads to the question.
-  claim if purpose is :duplicate_of(_) { identical(@sheet, old @sheet) }
+  // A jump only moves the selection, and choosing a duplicate only leads to the question.
+  claim if purpose is :find(_) { identical(@sheet, old @sheet) }
 
   choice = @choices.get(@highlighted else return) else return
   @close()
+  match (purpose, choice) {
+    (:find(:jump), :existing(person)) => @select(person)
+    (:find(:duplicate_of(kept)), :existing(duplicate)) => @open(:merge(kept, duplicate))
+    (:find(_), :new_person(_)) => panic("only a link offers a new person")
+    (:link(linking), _) => @link(linking, choice)
+  }
+}
+
+// A refusal changes nothing on the chart, so it doesn't add the new person either.
+fn App.link(edit self, linking: Linking, choice: Choice) {
   var family = copy @sheet.family
   chosen = match choice {
     :existing(person) => person
     :new_person(name) => family.add(Person { name })
   }
 
-  match purpose {
-    :jump => @select(chosen)
-    :duplicate_of(kept) => @open(:merge(kept, chosen))
+  match linking {
     :birth_parent_of(child) | :second_parent(child, _) => @record_birth(family, child, chosen)
     :adopter_of(child, kind) => @record_adoption(family, child, chosen, kind)
     :child_of(parent) => {
       @record_birth(family, chosen, parent)
       if @sheet.family.births.rights_of(chosen) == [parent] {
-        @open(:choose(:second_parent(chosen, parent)))
+        @open(:choose(:link(:second_parent(chosen, parent))))
       }
     }
   } catch refusal {

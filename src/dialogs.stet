@@ -141,7 +141,7 @@ fn chooser(edit app: App, purpose: Purpose) {
 
   // One question can follow another, and each starts from scratch.
   ui.dialog(title, title, width: width, () => {
-    if purpose is :adopter_of(_, kind) { ui.text(adoption_effect(kind)) }
+    if purpose is :link(:adopter_of(_, kind)) { ui.text(adoption_effect(kind)) }
     is_entered = ui.text_input("name", edit app.typed, placeholder: "Type part of a name")
     if ui.has_changed("typed", app.typed) { app.search(purpose) }
     choices = app.choices
@@ -159,7 +159,7 @@ fn chooser(edit app: App, purpose: Purpose) {
       app.highlighted = first_choice(sheet.family, choices)
     }
 
-    leaving = if purpose is :second_parent(_, _) { "leave unknown" } else { "cancel" }
+    leaving = if purpose is :link(:second_parent(_, _)) { "leave unknown" } else { "cancel" }
     hint_line([("↑↓", "move"), ("Enter", "choose"), ("Esc", leaving)])
     if is_entered { app.choose(purpose) }
     if ui.is_pressed(:escape) { app.close() }
@@ -190,12 +190,12 @@ fn choice_line(family: Chart, choice: Choice) {
 
 fn question(family: Chart, purpose: Purpose) -> Text {
   match purpose {
-    :jump => "Jump to"
-    :duplicate_of(person) => "Which other entry is {family.name_of(person)}?"
-    :birth_parent_of(child) => "Birth parent of {family.name_of(child)}"
-    :child_of(parent) => "Child born to {family.name_of(parent)}"
-    :second_parent(child, _) => "Other birth parent of {family.name_of(child)}"
-    :adopter_of(child, kind) => "Who adopts {family.name_of(child)}? ({kind.name} adoption)"
+    :find(:jump) => "Jump to"
+    :find(:duplicate_of(person)) => "Which other entry is {family.name_of(person)}?"
+    :link(:birth_parent_of(child)) => "Birth parent of {family.name_of(child)}"
+    :link(:child_of(parent)) => "Child born to {family.name_of(parent)}"
+    :link(:second_parent(child, _)) => "Other birth parent of {family.name_of(child)}"
+    :link(:adopter_of(child, kind)) => "Who adopts {family.name_of(child)}? ({kind.name} adoption)"
   }
 }
 

@@ -76,7 +76,7 @@ pub fn show(edit app: App) {
 
 fn chart_keys(edit app: App) {
   if ui.is_pressed(:char('a')) { app.open(:add) }
-  if ui.is_pressed(:char('/')) { app.open(:choose(:jump)) }
+  if ui.is_pressed(:char('/')) { app.open(:choose(:find(:jump))) }
   if ui.is_pressed(:char('n')) and app.select_next_heir() is some(at) {
     scroll_to_heir(app.sheet, at)
   }
@@ -98,16 +98,16 @@ fn person_keys(edit app: App, person: PersonId) {
     for list in ["heirs", "to check", "direct"] { ui.scroll_to(list, 0) }
   }
 
-  if ui.is_pressed(:char('c')) { app.open(:choose(:child_of(person))) }
-  if ui.is_pressed(:char('b')) { app.open(:choose(:birth_parent_of(person))) }
-  if ui.is_pressed(:char('s')) { app.open(:choose(:adopter_of(person, :simple))) }
-  if ui.is_pressed(:char('f')) { app.open(:choose(:adopter_of(person, :full))) }
+  if ui.is_pressed(:char('c')) { app.open(:choose(:link(:child_of(person)))) }
+  if ui.is_pressed(:char('b')) { app.open(:choose(:link(:birth_parent_of(person)))) }
+  if ui.is_pressed(:char('s')) { app.open(:choose(:link(:adopter_of(person, :simple)))) }
+  if ui.is_pressed(:char('f')) { app.open(:choose(:link(:adopter_of(person, :full)))) }
   if ui.is_pressed(:char('u')) { app.open(:unlink(person)) }
   if ui.is_pressed(:char('l')) { app.toggle_living(person) }
   if ui.is_pressed(:char('e')) { app.open(:dates(person)) }
   if ui.is_pressed(:char('r')) { app.open(:rename(person)) }
   if ui.is_pressed(:char('d')) { app.open(:delete(person)) }
-  if ui.is_pressed(:char('m')) { app.open(:choose(:duplicate_of(person))) }
+  if ui.is_pressed(:char('m')) { app.open(:choose(:find(:duplicate_of(person)))) }
 }
 
 fn chart_panel(edit app: App) {
