@@ -187,7 +187,7 @@ fn App.link(edit self, linking: Linking, choice: Choice) {
       }
     }
   } catch refusal {
-    @notice = :refused("Not recorded: {refusal.message}.")
+    @notice = :refused(not_recorded(refusal.message))
   }
 }
 
@@ -239,13 +239,15 @@ pub fn App.record_dates(edit self, person: PersonId) {
   @change_to(family, person, "Recorded the dates of {@sheet.family.name_of(person)}.")
 }
 
-fn App.refuse_dates(edit self, reason: Str) { @typed_dates.problem = "Not recorded: {reason}." }
+fn App.refuse_dates(edit self, reason: Str) { @typed_dates.problem = not_recorded(reason) }
+
+fn not_recorded(reason: Str) -> Text { "Not recorded: {reason}." }
 
 pub fn App.toggle_living(edit self, person: PersonId) {
   var family = copy @sheet.family
   is_living = not family.is_living(person)
   family.set_living(person, is_living) catch refusal {
-    @notice = :refused("Not recorded: {refusal.message}.")
+    @notice = :refused(not_recorded(refusal.message))
     return
   }
 
@@ -275,12 +277,8 @@ pub fn App.merge(edit self, kept: PersonId, duplicate: PersonId) {
   }
 
   message = "Merged {@sheet.family.name_of(duplicate)} into {family.name_of(kept)}."
-  @change_to(
-    family,
-    kept,
-    message,
-    new_pick: if @sheet.picked() == duplicate { kept } else { none },
-  )
+  picked = if @sheet.picked() == duplicate { some(kept) } else { @sheet.picked() }
+  @finish_edit(Sheet.new(family, picked), kept, message)
 }
 
 // Returns each birth and adoption of this child, with its parent.
@@ -303,15 +301,14 @@ pub fn App.unlink(edit self, child: PersonId) {
   @change_to(family, child, message)
 }
 
+// Finishes an edit that keeps the pick.
+fn App.change_to(edit self, take family: Chart, selected: PersonId?, take message: Text) {
+  @finish_edit(Sheet.new(family, @sheet.picked()), selected, message)
+}
+
 // Every edit ends here. With nobody to select, the selection stays as near as it can.
-fn App.change_to(
-  edit self,
-  take family: Chart,
-  selected: PersonId?,
-  take message: Text,
-  new_pick: PersonId? = none,
-) {
-  @sheet = Frozen.of(Sheet.new(family, new_pick else @sheet.picked()))
+fn App.finish_edit(edit self, take sheet: Sheet, selected: PersonId?, take message: Text) {
+  @sheet = Frozen.of(sheet)
   @revision += 1
   @row = min(@row, max(@sheet.outline.rows.size - 1, 0))
   if selected is some(person) and @selected() != person { @select(person) }
