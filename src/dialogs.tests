@@ -184,7 +184,7 @@ test "a date that's refused leaves the dialog open with the reason, and nothing 
   (field, keys) = each(("birth", dating(date, "9999")), ("death", dating("1000", date)))
   expect screen.press("/hugo\r{keys}").contains("Not recorded: the {field} {reason}.")
   expect screen.app.dialog is some(:dates(_)) and screen.app.revision == 0
-  expect chart_file.encode(screen.app.sheet.family) == chart_file.encode(martin_family())
+  expect screen.saved() == chart_file.encode(martin_family())
   _ = screen.press(escape)
   expect not screen.press("e").contains("Not recorded")
 }
@@ -193,7 +193,7 @@ test "a death can't be before the birth, and keeps a person deceased until it's 
   var screen = screens.open(martin_family())
   text = screen.press("/hugo\r{dating("1990-05", each("1990-04-30", "<1990-05"))}")
   expect text.contains("Not recorded: the death is before the birth.")
-  expect chart_file.encode(screen.app.sheet.family) == chart_file.encode(martin_family())
+  expect screen.saved() == chart_file.encode(martin_family())
 
   expect screen.press("\x151990\r").contains("Born 1990-05, died 1990 ")
   refused = screen.press("l")
@@ -213,12 +213,13 @@ test "the other parent is first offered from those who have had a child with the
 }
 
 test "a birth that was cut counts again once the last full adopter is deleted" {
-  var screen = screens.open(martin_family())
-  expect panel(screen.press("/claire\r\r/bernard\rdy"), "Heirs of")[1..]
+  var screen = screens.heirs_of_claire(martin_family())
+  _ = screen.press("/bernard\rdy")
+  expect screen.answer()[1..]
     == ["2 heirs at degree 3", "★ Émile Martin half-blood", "★ Inès Garnier"]
 
-  expect panel(screen.press("/yvonne\rdy"), "Heirs of")[1..]
-    == ["1 heir at degree 2", "★ Denis Faure"]
+  _ = screen.press("/yvonne\rdy")
+  expect screen.answer()[1..] == ["1 heir at degree 2", "★ Denis Faure"]
   expect screen.press("n").contains("Degree 2: sibling, whole blood")
 }
 

@@ -5,10 +5,6 @@ import ./screens { Screen, dating, down, escape, panel }
 
 fn Screen.merge(edit self, duplicate: Str, into: Str) -> Text { @press("/{into}\rm{duplicate}\ry") }
 
-fn Screen.answer(edit self) -> List<Text> { panel(@press(""), "Heirs of") }
-
-fn Screen.saved(self) -> Text { chart_file.encode(@app.sheet.family) }
-
 fn Screen.heirs(edit self) -> List<Text> { @answer().filter(line => line.starts_with("★")) }
 
 test "a half-blood brother is of whole blood once his mother's two entries are merged" {

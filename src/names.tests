@@ -1,7 +1,6 @@
 // Types generated names into the editor, each in one of the many ways that it can be written.
 import ./app { Dialog }
 import ./chart { Chart, Name, Person }
-import ./chart_file
 import ./families { family_of }
 import ./screens { Screen, down, escape, up }
 
@@ -127,9 +126,9 @@ test "a name that's like someone's links or adds nobody until an arrow has chose
   set_time_limit(120s)
   people = with_lookalike(others, name)
   var screen = ask(people, written(name, writing))
-  before = chart_file.encode(screen.app.sheet.family)
+  before = screen.saved()
   _ = screen.press("\r\r")
-  expect chart_file.encode(screen.app.sheet.family) == before
+  expect screen.saved() == before
 
   first = first_listed(screen, 1, people, name)
   (arrow, expected) = each<(Str, Int?)>((down, first), (up, none))
@@ -209,8 +208,7 @@ const unseen = " \u{a0}\u{3000}\u{ad}\u{34f}\u{200b}\u{200d}\u{200e}\u{202e}\u{2
 fn outcome(keys: Str, pasted: Str) -> (Text, Dialog?, Text) {
   var screen = screens.open(family_of("Bo born Ann Cy"))
   _ = screen.press("{keys}\x1b[200~{pasted}\x1b[201~\r")
-  saved = chart_file.encode(screen.app.sheet.family)
-  (saved, screen.app.dialog, screen.selected_name())
+  (screen.saved(), screen.app.dialog, screen.selected_name())
 }
 
 test "a name that can't be seen does just what spaces do, in every dialog" (picks: List<u8>) {

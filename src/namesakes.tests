@@ -1,6 +1,5 @@
 // Types names that are like someone's into the example chart.
 import extra/term_ui as ui
-import ./chart_file
 import ./families { family_of, martin_family, named, names, with_dates }
 import ./screens { Screen, dating, down, escape, up }
 
@@ -8,9 +7,9 @@ const asking = "Someone on the chart has such a name. Choose with the arrows."
 
 // Presses Enter, which has to record nothing and leave the dialog asking for a choice.
 fn expect_to_be_asked(edit screen: Screen) {
-  before = chart_file.encode(screen.app.sheet.family)
+  before = screen.saved()
   expect screen.press("\r").contains(asking) and screen.app.dialog is some(:choose(_))
-  expect chart_file.encode(screen.app.sheet.family) == before
+  expect screen.saved() == before
 }
 
 test "a newborn isn't taken for her cousin of the same name, so both are heirs" {

@@ -3,6 +3,7 @@ import extra/term_ui as ui
 import extra/tui { Frame }
 import ./app { App }
 import ./chart { Chart }
+import ./chart_file
 import ./view
 
 pub const up = "\x1b[A"
@@ -19,6 +20,13 @@ pub fn open(family: Chart, size: (Int, Int) = (80, 24)) -> Screen {
   Screen { app: App.new(family), session: ui.Session.new(size) }
 }
 
+// Opens a chart that's based on the example, and shows Claire Martin's heirs.
+pub fn heirs_of_claire(family: Chart, size: (Int, Int) = (80, 24)) -> Screen {
+  var screen = open(family, size)
+  _ = screen.press("/claire\r\r")
+  screen
+}
+
 pub fn Screen.frame(edit self) -> Frame {
   @session.render((edit provider) => with ui.View = edit provider { view.show(edit @app) })
 }
@@ -32,6 +40,12 @@ pub fn Screen.press(edit self, keys: Str) -> Text {
 pub fn Screen.selected_name(self) -> Str {
   @app.sheet.family.name_of(@app.selected() else return "nobody")
 }
+
+// The lines of the panel of heirs.
+pub fn Screen.answer(edit self) -> List<Text> { panel(@press(""), "Heirs of") }
+
+// What a save would write.
+pub fn Screen.saved(self) -> Text { chart_file.encode(@app.sheet.family) }
 
 // Returns the lines of the panel whose title begins like this, without its scroll bar or its
 // padding.

@@ -1,36 +1,26 @@
 // Types dates into the example chart at 80 by 24, and reads Claire's heirs back off the screen.
 import ./families { martin_family, named, with_dates }
-import ./screens { Screen, dating, down, escape, panel }
+import ./screens { Screen, dating, down, escape, heirs_of_claire, panel }
 
 const emile = "★ Émile Martin half-blood"
 const ines = "★ Inès Garnier"
-
-fn undated_chart() -> Screen {
-  var screen = screens.open(martin_family())
-  _ = screen.press("/claire\r\r")
-  screen
-}
 
 // Claire died on 2020-03-15, and all of her dead relatives before that year.
 fn dated_chart() -> Screen {
   martins = ["Marc", "Luc", "Jeanne", "Paul", "Henri"].map(name => "{name} Martin ..<2020")
   others = "Anne Roux ..<2020; Odile Petit ..<2020; Claire Martin ..2020-03-15"
-  var screen = screens.open(with_dates(martin_family(), "{martins.join(";")}; {others}"))
-  _ = screen.press("/claire\r\r")
-  screen
+  heirs_of_claire(with_dates(martin_family(), "{martins.join(";")}; {others}"))
 }
 
 fn Screen.date(edit self, name: Str, born: Str, died: Str) {
   expect @press("/{name}\r{dating(born, died)}").contains("Recorded the dates of {name}")
 }
 
-fn Screen.answer(edit self) -> List<Text> { panel(@press(""), "Heirs of") }
-
 // Returns what a person's panel says, as one line.
 fn Screen.about(edit self, name: Str) -> Text { panel(@press("/{name}\r"), name).join(" ") }
 
 test "with no date of death the heirs are the living, whatever the others' dates" {
-  var screen = undated_chart()
+  var screen = heirs_of_claire(martin_family())
   expected: List<Text> = ["The date of death is missing.", "2 heirs at degree 3", emile, ines]
   expect screen.answer() == expected
   screen.date("Marc", "", "2021-06-01")
@@ -38,7 +28,7 @@ test "with no date of death the heirs are the living, whatever the others' dates
 }
 
 test "dead relatives with no dates are to check, and n goes through them after the heirs" {
-  var screen = undated_chart()
+  var screen = heirs_of_claire(martin_family())
   screen.date("Claire", "", "2020-03-15")
   expect screen.answer().join("\n") == """
     Died 2020-03-15 provisional
@@ -193,9 +183,7 @@ const only_hugo: List<Text> = ["Died 1950-06-01", "1 heir at degree 4", "★ Hug
 fn old_estate() -> Screen {
   dead = "Claire Martin ..1950-06-01; Marc Martin ..1940; Jeanne Martin ..1940"
   born = "Luc Martin 1955..2000; Inès Garnier 1960.."
-  var screen = screens.open(with_dates(martin_family(), "{dead}; {born}"))
-  _ = screen.press("/claire\r\r")
-  screen
+  heirs_of_claire(with_dates(martin_family(), "{dead}; {born}"))
 }
 
 // Returns the answer without the direct line.
@@ -281,8 +269,7 @@ test "after Enter, e dates the person whose heirs are shown, and n goes to the f
 
 test "after a death with no earliest day, the undated child of someone dated is in doubt" {
   family = with_dates(martin_family(), "Nadia Haddad 1950..; Claire Martin ..<2020")
-  var screen = screens.open(family, (80, 40))  // tall enough for the whole explanation
-  _ = screen.press("/claire\r\r")
+  var screen = heirs_of_claire(family, (80, 40))  // tall enough for the whole explanation
   expect screen.answer()[..4]
     == ["Died <2020 provisional", "1 heir at degree 3", ines, "To check: 4"]
   for name in ["Inès", "Luc", "Marc", "Émile", "Jeanne"] {

@@ -333,7 +333,7 @@ test "any keys on any screen leave a chart that can be saved and read back" (
     expect (screen.app.selected() is none) == (screen.app.sheet.family.people.size() == 0)
   }
 
-  saved = chart_file.encode(screen.app.sheet.family)
+  saved = screen.saved()
   expect chart_file.encode(chart_file.decode(saved)) == saved
 }
 
