@@ -1,6 +1,6 @@
 // Types generated edits into the editor, and compares the whole chart with a plain model after
 // each.
-import ./families { Life, Link, Who, family_of, sample_dates, tangle, with_lives }
+import ./families { Life, Link, Who, family_of, sample_dates, tangle, unknown_date, with_lives }
 import ./screens { dating, down, escape }
 
 // Everyone's name is P and their number, and each renaming adds an x.
@@ -258,7 +258,10 @@ test "merging everyone into one person, in turn, does just what the model does" 
   kept: Who,
   picked: Who,
 ) {
-  dated: List<Action> = [:date(0, Life { ..life, died: 0 }), :date(1, Life { ..life, born: 0 })]
+  dated: List<Action> = [
+    :date(0, Life { ..life, died: unknown_date }),
+    :date(1, Life { ..life, born: unknown_date }),
+  ]
   merges = List.filled_by(7, duplicate => Action.merge(kept, Who(duplicate), true))
   check_against_model(tangle(links, living), dated + [Action.pick(picked)] + merges)
 }

@@ -60,7 +60,11 @@ pub const sample_dates: [Str] = [
   "2021-01-10", "2021-01", "2021", "<2021-02", "1950",
 ]
 
+// A position in `sample_dates`.
 pub type When = Int where 0 <= it < 13
+
+pub const unknown_date = When(sample_dates.find("") else panic("one sample is an unknown date"))
+
 pub data Life { born: When, died: When }
 
 // Gives each person of a tangle their generated dates, unless the chart refuses them.
@@ -76,7 +80,7 @@ pub fn with_lives(take family: Chart, lives: [Life; 7]) -> Chart {
 // Few generated lives lack a date of birth, so this clears those of the people who are marked.
 pub fn without_births(take lives: [Life; 7], is_unknown: [Bool; 7]) -> [Life; 7] {
   for at in 0..7 {
-    if is_unknown[at] { lives[at].born = 0 }
+    if is_unknown[at] { lives[at].born = unknown_date }
   }
 
   lives
