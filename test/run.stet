@@ -6,15 +6,20 @@ import settings
 import tasks
 import extra/tui
 
-// Plays the program's output on `screen`, which is a terminal emulator, until that shows `text`.
-fn wait_for(terminal: net.Conn, edit screen: tui.Pane, text: Str) {
-  while not screen.frame(0).text().contains(text) {
-    output = tasks.limit_waits(30s, () => terminal.next()) catch _ { none }
-    _ = screen.push(output else panic("it didn't show {text}, but {screen.frame(0).text()}"))
+// The program's terminal, and an emulator that plays what the program draws on it.
+type Editor { child: exec.Child, terminal: net.ConnId, screen: tui.Pane }
+
+// Types the keys, and waits until the screen shows the text.
+fn Editor.press(edit self, keys: Str, text: Str) {
+  @terminal.add(keys.bytes)
+  while not @screen.frame(0).text().contains(text) {
+    output = tasks.limit_waits(30s, () => @terminal.next()) catch _ { none }
+    _ = @screen.push(output else panic("it didn't show {text}, but {@screen.frame(0).text()}"))
   }
 }
 
-fn start_editor() -> exec.Child {
+// Opens family.json, and waits for the first screen.
+fn start_editor() -> Editor {
   program = settings.program("PROGRAM") else panic("PROGRAM isn't set")
   options = exec.Start {
     input: :terminal,
@@ -25,38 +30,30 @@ fn start_editor() -> exec.Child {
   }
 
   :started(child) = exec.start("{program} family.json", options) else panic("it didn't start")
-  child
+  terminal = Exec.stream(child, :input) else panic("it has no terminal")
+  var editor = Editor { child, terminal, screen: tui.Pane.new(80, 24, 0) }
+  editor.press("", "Family chart")
+  editor
 }
 
 // Opens family.json, types each step's keys and waits for its text, and then quits.
 fn run_editor(steps: [(Str, Str)]) {
-  child = start_editor()
-  terminal = Exec.stream(child, :input) else panic("it has no terminal")
-  var screen = tui.Pane.new(80, 24, 0)
-  wait_for(terminal, edit screen, "Family chart")
-  for (keys, text) in steps {
-    terminal.add(keys.bytes)
-    wait_for(terminal, edit screen, text)
-  }
-
-  terminal.add("q".bytes)
+  var editor = start_editor()
+  for (keys, text) in steps { editor.press(keys, text) }
+  editor.terminal.add("q".bytes)
 
   // Read to the end, since it can't end while the terminal's buffer is full.
-  while tasks.limit_waits(30s, () => terminal.next()) is not none {}
-  if not exec.wait_for_end(child) is :exited(0) { panic("it didn't end cleanly") }
+  while tasks.limit_waits(30s, () => editor.terminal.next()) is not none {}
+  if not exec.wait_for_end(editor.child) is :exited(0) { panic("it didn't end cleanly") }
 }
 
 // Moves family.json while it's open, adds someone, and closes the terminal.
 fn close_terminal_with_unsaved_edit() {
-  child = start_editor()
-  terminal = Exec.stream(child, :input) else panic("it has no terminal")
-  var screen = tui.Pane.new(80, 24, 0)
-  wait_for(terminal, edit screen, "Family chart")
+  var editor = start_editor()
   io.rename("family.json", "moved.json")
-  terminal.add("aZoé Petit\r".bytes)
-  wait_for(terminal, edit screen, "Not saved")
-  Net.close(terminal)
-  if not exec.wait_for_end(child) is :killed(1) { panic("it didn't end by SIGHUP") }
+  editor.press("aZoé Petit\r", "Not saved")
+  Net.close(editor.terminal)
+  if not exec.wait_for_end(editor.child) is :killed(1) { panic("it didn't end by SIGHUP") }
 }
 
 // 20,000 people in 50 generations, so intermarried that nearly all are related, and listed
