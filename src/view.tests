@@ -342,6 +342,34 @@ test "the example in README.md" {
   text = screen.press("/cla\r\r")
   expect text.contains("2 heirs at degree 3") and text.contains("★ Inès Garnier")
   expect text.contains("★ Émile Martin        half-blood") and text.contains("Denis Faure (cut)")
+
+  right_side = screen.press("n")
+    .lines()[..17]
+    .map(line => { line.char_list()[45..].map(cell => "{cell}").join("") })
+
+  expect right_side.join("\n") == """
+    ╭ Heirs of Claire Martin ─────────╮
+    │The date of death is missing.    │
+    │2 heirs at degree 3              │
+    │★ Émile Martin        half-blood │
+    │★ Inès Garnier                   │
+    ╰─────────────────────────────────╯
+    ╭ Émile Martin ───────────────────╮
+    │Degree 3: nephew/niece,         ┃│
+    │half-blood                      ┃│
+    │    Claire Martin †             ┃│
+    │1 ↑ Paul Martin †               ┃│
+    │2 ↓ Luc Martin †                ┃│
+    │3 ↓ Émile Martin                ┃│
+    │1 up to the common ancestor,    ┃│
+    │Paul Martin, and 2 down.        ┃│
+    │Claire Martin and Luc Martin    ┃│
+    │share only Paul Martin.         ┃│
+    """
+
+  expect screen.press("/cla\re\t2020-03-15\r").contains("provisional")
+  expect screen.answer()[4..8]
+    == ["To check: 3", "? Luc Martin † 2°", "? Marc Martin † 2°", "? Jeanne Martin † 3°"]
 }
 
 test "the lists have years, and shorten half-blood before a name" {
